@@ -1,0 +1,20 @@
+# Notes
+
+## Open questions
+- **What does a merge list look like on disk?** The spec gives no format. This reads the usual byte-level
+  `merges.txt`, with the count as a third column. README.md describes it.
+- **What if two merges make the same token,** as `ab c` and `a bc` do? A merge that's built on that token stays
+  as long as a surviving merge above it still makes it. The other reading would remove merges that still work.
+- **Does "prints the list" mean on the terminal too?** It's taken to mean the text that the editor opens, since
+  thousands of lines would only scroll past. `--print` sends that text to standard output.
+- **Where does the new list go?** It replaces the input, unless `--out` names another file. The spec asks for no
+  confirmation after the report, so there is none.
+
+## Rules that must always hold
+1. Every merge in the list that I save has parts that are single bytes, or are made by a merge above it.
+2. Deleting a merge removes the merges that depend on it, directly or through others, and no other merge.
+3. If I move a merge above one of its parts, nothing is saved, and I get my text back with a comment on that line.
+4. If I save the text unedited, I get the same list, byte for byte.
+5. The merges that stay are in the order that I gave them, with their parts and counts unchanged.
+6. I'm shown every merge that goes, and why, before the list is written.
+7. Whatever fails, my file holds the old list or the new one, and nobody else's change to it is overwritten.
