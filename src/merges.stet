@@ -59,3 +59,11 @@ pub fn MergeList.checked(take merges: List<Merge>) -> MergeList {
 }
 
 pub fn is_available(made: Set<Token>, part: Token) -> Bool { part.size == 1 or made.has(part) }
+
+// For a caller that has proved what `checked` would test.
+pub fn MergeList.proved(take merges: List<Merge>) -> MergeList {
+  proved require is_well_built(merges)
+  claim result.merges == old merges
+
+  MergeList { merges }
+}
