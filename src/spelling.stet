@@ -1,0 +1,60 @@
+// The two ways that a token is spelled: in the list's file, and for a person to read.
+import unicode
+import ./merges { Token }
+
+// The file uses GPT-2's alphabet, which has one visible character for each byte.
+fn byte_for(letter: Char) -> u8? {
+  code = Int(letter)
+  match code {
+    0x21..=0x7e | 0xa1..=0xac | 0xae..=0xff => u8(code)
+    0x100..=0x120 => u8(code - 0x100)
+    0x121..=0x142 => u8(code - 0x121 + 0x7f)
+    0x143 => 0xad
+    else => none
+  }
+}
+
+// Returns none if the word has a character that isn't in that alphabet.
+pub fn from_file(word: Str) -> Token? {
+  var token = Token()
+  for letter in word.chars { token.push(try byte_for(letter)) }
+  token
+}
+
+const space_mark = '␣'
+
+fn is_plainly_visible(letter: Char) -> Bool {
+  unicode.is_printable(letter)
+    and not unicode.is_default_ignorable(letter)
+    and not letter.is_space()
+    and letter != space_mark
+    and letter != '\u{fffd}'  // It would look like a damaged character.
+}
+
+table short_form(byte: u8) -> Str? {
+  ' '  => "␣"
+  '\n' => `\n`
+  '\r' => `\r`
+  '\t' => `\t`
+  '\\' => `\\`
+  else => none
+}
+
+// Spells the token as the text that it stands for, in one word that's safe to print.
+pub fn readable(token: [u8]) -> Text {
+  var word = "", at = 0
+  while at < token.size {
+    if short_form(token[at]) is some(form) {
+      word.add(form)
+      at += 1
+    } else if token.decode_char(at) is some((letter, size)) and is_plainly_visible(letter) {
+      word.push_char(letter)
+      at += size
+    } else {
+      word.add("\\x{token[at].hex(2)}")
+      at += 1
+    }
+  }
+
+  word
+}
