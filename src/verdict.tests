@@ -1,0 +1,56 @@
+import ./samples { list_of }
+
+fn sample() -> MergeList { list_of("a b, ab c, c d") }
+
+fn refusal_of(saved: Str) -> Text {
+  :refused(text) = judge(saved, sample()) else panic("the text wasn't refused")
+  text
+}
+
+fn survivors_of(saved: Str) -> List<Text> {
+  :accepted(outcome) = judge(saved, sample()) else panic("the text wasn't accepted")
+  outcome.survivors.merges.map(merge => merge.token.utf8_lossy())
+}
+
+test "a misplaced line gets a comment, and the rest of the user's text is kept" {
+  expect refusal_of("# mine\n2 c d 98\n1 ab c 99 # why\n0 a b 100\n").lines() == [
+    "# REFUSED because of line 4. Mend the text, or quit to give up.",
+    "# mine",
+    "2 c d 98",
+    "1 ab c 99 # why  # REFUSED because it's above merge 0, which makes its part ab",
+    "0 a b 100",
+  ]
+}
+
+test "each line that can't be read gets a comment" {
+  expect refusal_of("0 a b 100\noops\n1 ab d 99").lines() == [
+    "# REFUSED because of 2 marked lines, starting at line 3. Mend the text, or quit to give up.",
+    "0 a b 100",
+    "oops  # REFUSED because it doesn't begin with a rank",
+    "1 ab d 99  # REFUSED because it was changed from: 1 ab c 99",
+  ]
+}
+
+test "a mended text is accepted with the comments still in it" {
+  [banner, moved, part] = refusal_of("1 ab c 99\n0 a b 100\n").lines() else panic("three lines")
+  expect survivors_of([banner, part, moved].join("\n")) == ["ab", "abc"]
+}
+
+test "comments don't pile up when a text is refused again" (noise: Text) {
+  refused = refusal_of("oops\n{noise}\n1 ab c 99\n{noise}")
+  expect refusal_of(refused) == refused
+}
+
+test "an empty text cancels, but comments alone delete every merge" {
+  expect judge(each("", " \n\n", "\u{feff}"), sample()) is :canceled
+  expect survivors_of("# rank left right fired\n") == []
+}
+
+test "a byte order mark from the editor is ignored" {
+  expect survivors_of("\u{feff}2 c d 98\r\n") == ["cd"]
+}
+
+test "a line that's invisible, or that ends like one of our comments, is refused the same way twice" {
+  refused = refusal_of("0 a b 100\n" + each("\u{feff}", "a# REFUSED because"))
+  expect refusal_of(refused) == refused
+}
