@@ -1,10 +1,63 @@
 // These tests run the real main on a simulated machine.
-import server/scenarios { CommandResult, run_command, write_file }
+import io
+import tasks
+import server/scenarios {
+  CommandResult, check_all_or_nothing, main_host, read_file, run_command, start_command, write_file,
+}
 
 const sample = "#version: 0.2\nĠ t 90\nh e 80\nĠt he 70\n< p 60\n<p > 50\nĠ <p> 40\n"
 
+// What a user might save. `pruned` deletes `< p` and swaps the first two merges.
+const pruned = "1 h e 80\n0 ␣ t 90\n2 ␣t he 70\n4 <p > 50\n5 ␣ <p> 40\n"
+const misordered = "0 ␣ t 90\n2 ␣t he 70\n1 h e 80\n"
+const pruned_list = "#version: 0.2\nh e 80\nĠ t 90\nĠt he 70\n"
+
+// EDITOR lists what the user does, as in "think,type:pruned". A step that begins with "again:" is
+// for a text that was refused, which is first copied to the file "reopened".
+fn fake_editor() -> u8 {
+  path: Path = "{Env.get("APP_FILE") else panic("this is how the shell is given the file")}"
+  opened = io.read_text(path)
+  is_reopened = opened.contains("REFUSED")
+  if is_reopened { io.save("reopened", opened) }
+
+  for step in (Env.get("EDITOR") else panic("the test sets EDITOR")).split(',') {
+    if step.starts_with("again:") != is_reopened { continue }
+    match step.trim_prefix("again:").cut(':') {
+      ("type", some(name)) => io.save(path, io.read("./{name}"))
+      ("think", _) => _ = tasks.sleep(10s)
+      ("fail", _) => return 1
+      ("quit", _) => {}
+      else => panic("no such step")
+    }
+  }
+
+  0
+}
+
+// The editor and the pager are both run by a shell.
+fn fake_shell(_name: Str) -> u8 {
+  if Env.args().any(arg => arg.contains("broken-pager")) { return 127 }
+  fake_editor() catch e { io.report(1, "editor: {e}") }
+}
+
 fn with_tool(scene: fn()) {
-  scenarios.run(main, autostart: false, files: [("merges.txt", sample)], scene)
+  files: [(Str, [u8]); 4] = [
+    ("merges.txt", sample),
+    ("pruned", pruned),
+    ("misordered", misordered),
+    ("empty", ""),
+  ]
+  scenarios.run(
+    main,
+    autostart: false,
+    settings: ["TMPDIR=temp"],
+    files: files,
+    other_programs: fake_shell,
+    () => {
+      write_file("temp/keep", "")
+      scene()
+    },
+  )
 }
 
 test "--print shows the text to edit" with scenarios {
@@ -25,4 +78,89 @@ test "a list that's missing or invalid is refused" with scenarios {
       stderr: "merge-review: bad:2: no earlier merge makes the part ba\n",
     }
   })
+}
+
+test "an edit is cascaded, reported and saved" with scenarios {
+  with_tool(() => {
+    ended = run_command("EDITOR=type:pruned merges.txt")
+    expect (ended.exit_code, ended.stderr) == (0, "Wrote 3 merges to merges.txt.\n")
+    expect ended.stdout.starts_with(
+      "6 merges: 1 deleted, 2 removed by the cascade, 3 kept in a new order.\n"
+    )
+    expect ended.stdout.ends_with("built on <p> from removed merge 4\n")
+    expect read_file("merges.txt") == pruned_list
+  })
+}
+
+test "an unedited text writes the same bytes" with scenarios {
+  contents = each(sample, "", "\u{feff}a\tb  01\r\nab c", "# # 1\n\n")
+  with_tool(() => {
+    write_file("in", contents)
+    expect run_command("EDITOR=quit in --out new").exit_code == 0
+    expect read_file("new") == contents
+  })
+}
+
+test "--out leaves the input alone, unless it names it" with scenarios {
+  with_tool(() => {
+    expect run_command("EDITOR=type:pruned merges.txt -o new").exit_code == 0
+    expect read_file("merges.txt") == sample and read_file("new") == pruned_list
+    expect run_command("EDITOR=type:pruned merges.txt -o merges.txt").exit_code == 0
+    expect read_file("merges.txt") == pruned_list
+  })
+}
+
+test "a refused text reopens with a comment, and can be mended" with scenarios {
+  with_tool(() => {
+    expect run_command("EDITOR=type:misordered,again:type:pruned merges.txt").exit_code == 0
+    expect (read_file("reopened") else "").contains(
+      "\n2 ␣t he 70  # REFUSED because it's above merge 1, which makes its part he\n"
+    )
+    expect read_file("merges.txt") == pruned_list
+  })
+}
+
+table Unfinished | editor: Str                             | exit_code: Int | message: Str {
+  no_editor      | ""                                      | 2              | "set VISUAL or EDITOR"
+  emptied        | "type:empty"                            | 1              | "the text is empty"
+  failed         | "fail"                                  | 1              | "the editor failed"
+  abandoned      | "type:pruned,fail"                      | 1              | "the editor failed"
+  given_up       | "type:misordered"                       | 1              | "the text is still refused"
+  repeated       | "type:misordered,again:type:misordered" | 1              | "the text is still refused"
+}
+
+test "an edit that isn't finished writes nothing" with scenarios {
+  how = each(Unfinished.all)
+  with_tool(() => {
+    ended = run_command("EDITOR={how.editor} merges.txt")
+    expect ended.exit_code == how.exit_code and ended.stdout == ""
+    expect ended.stderr.starts_with("merge-review: {how.message}")
+    expect read_file("merges.txt") == sample
+  })
+}
+
+test "nothing is written if the report can't be shown" with scenarios {
+  with_tool(() => {
+    ended = run_command("EDITOR=type:pruned PAGER=broken-pager merges.txt", has_terminal: true)
+    expect ended.exit_code == 1
+    expect read_file("merges.txt") == sample
+  })
+}
+
+test "of two reviews at once, the later one doesn't overwrite the earlier" with scenarios {
+  (options, target) = each(("", "merges.txt"), ("-o new", "new"))
+  with_tool(() => {
+    slow = start_command("EDITOR=think merges.txt {options}")
+    scenarios.wait(1s)
+    expect run_command("EDITOR=type:pruned merges.txt {options}").exit_code == 0
+    expect slow.wait_for_exit(1m) == 1
+    expect slow.stderr().contains("couldn't write the new list")
+    expect read_file(target) == pruned_list
+  })
+}
+
+test "whatever fails, the list is the old one or the new one" with scenarios {
+  with_tool(() => check_all_or_nothing("EDITOR=type:pruned merges.txt -o new", reads: [
+    "new --print",
+  ]))
 }
