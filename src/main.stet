@@ -2,7 +2,6 @@ import cli
 import exec
 import file_changes { Snapshot }
 import io
-import system
 import user
 import ./cascade { Outcome }
 import ./listing
@@ -15,14 +14,21 @@ import ./verdict
 // a deleted one are removed too.
 data Options {
   list: cli.File,
-  out: cli.File?,  // write the new list to FILE, and leave LIST as it is
-  print: Bool,     // print the text to edit, and change nothing
+  out: cli.File?,     // write the new list to FILE, and leave LIST as it is
+  resume: cli.File?,  // start from the text in FILE, which an unfinished run left
+  print: Bool,        // print the text to edit, and change nothing
 }
 
-Options is cli.Cli { list as "LIST", out as "-o --out FILE" }
+Options is cli.Cli {
+  list as "LIST", out as "-o --out FILE", resume as "--resume FILE"
+}
 
 // Why a run ended without doing its job.
-data Stop { exit_code: u8, message: Text }
+data Stop {
+  exit_code: u8,
+  message: Text,
+  draft: Path? = none,  // The file that holds the user's unsaved work.
+}
 
 fn cannot_start(message: Str) -> Stop { Stop { exit_code: 2, message } }
 
@@ -51,26 +57,27 @@ fn open_editor(text: Str) -> Text {
     :saved(saved) => saved
     :no_editor => fail cannot_start("set VISUAL or EDITOR to your editor's command, such as nano")
     :failed(status) => fail not_saved("{editor_failure(status)}, so nothing was written")
-    :draft_left(draft, status) => fail not_saved(
-      "{editor_failure(status)}, so nothing was written. Your text is in {draft.display()}"
-    )
+    :draft_left(draft, status) => fail Stop {
+      ..not_saved("{editor_failure(status)}, so nothing was written"),
+      draft,
+    }
   }
 }
 
-fn edit_until_accepted(list: MergeList) -> Outcome {
-  var text = listing.render(list.merges)
+// Leaves the user's latest work in `text`, even if it fails.
+fn edit_until_accepted(list: MergeList, edit text: Text) -> Outcome {
   loop {
-    match verdict.judge(open_editor(text), list) {
+    opened = copy text
+    text = open_editor(opened)
+    match verdict.judge(text, list) {
       :accepted(outcome) => return outcome
       :canceled => fail not_saved("the text is empty, so nothing was written")
-      :refused(marked) => {
-        // Without this, an editor that returns at once would be opened forever.
-        if marked == text {
-          fail not_saved("the text is still refused, so nothing was written")
-        }
+      :refused(marked) => text = marked
+    }
 
-        text = marked
-      }
+    // Without this, an editor that returns at once would be opened forever.
+    if text == opened {
+      fail not_saved("the text is still refused, so nothing was written")
     }
   }
 }
@@ -88,37 +95,64 @@ fn save_list(path: Path, seen: Snapshot, file: MergeFile) {
   }
 }
 
+fn save_draft(text: Str) -> Path {
+  folder = io.temp_folder()
+  (name, draft) = file_changes.create_temp(folder)
+  draft.add(text)
+  "{folder}/{name}"
+}
+
+fn with_draft(stop: Stop, text: Str) -> Stop {
+  draft = save_draft(text) catch e {
+    return Stop { ..stop, message: "{stop.message}. Your text couldn't be kept: {e.unquoted()}" }
+  }
+
+  Stop { ..stop, draft }
+}
+
+fn review(file: MergeFile, first_text: Str, target: Path, seen: Snapshot) {
+  var text: Text = first_text
+  {
+    outcome = edit_until_accepted(file.list, edit text)
+    show_report(file.list, outcome)
+    save_list(target, seen, MergeFile { ..file, list: outcome.survivors })
+    count = outcome.survivors.merges.size.with_noun("merge", "merges")
+    io.print_error("Wrote {count} to {target.display()}.")
+  } catch stop {
+    has_unsaved_work = stop.draft is none and text != first_text and not text.is_blank()
+    fail if has_unsaved_work { with_draft(stop, text) } else { stop }
+  }
+}
+
 fn run(options: Options) {
   path = options.list.path()
   contents = io.read(path) catch e { fail cannot_start(e.unquoted()) }
   file = parse_list(path, contents)
-  if options.print {
-    io.with_stdout(add => add(listing.render(file.list.merges))) catch e {
-      fail Stop { exit_code: 1, message: "the output is incomplete: {e}" }
-    }
-
-    return
-  }
-
-  target = options.out?.path() else path
-  seen = if options.out is none {
-    Snapshot { bytes: contents }
+  text = if options.resume is some(draft) {
+    io.read_text(draft.path()) catch e { fail cannot_start(e.unquoted()) }
   } else {
-    file_changes.snapshot(target) catch e { fail cannot_start(e.unquoted()) }
+    listing.render(file.list.merges)
   }
 
-  outcome = edit_until_accepted(file.list)
-  show_report(file.list, outcome)
-  save_list(target, seen, MergeFile { ..file, list: outcome.survivors })
-  io.print_error(
-    "Wrote {outcome.survivors.merges.size.with_noun("merge", "merges")} to {target.display()}."
-  )
+  if options.print {
+    io.with_stdout(add => add(text)) catch e { fail not_saved("the output is incomplete: {e}") }
+  } else if options.out is some(out) {
+    seen = file_changes.snapshot(out.path()) catch e { fail cannot_start(e.unquoted()) }
+    review(file, text, out.path(), seen)
+  } else {
+    review(file, text, path, Snapshot { bytes: contents })
+  }
 }
 
 fn main() -> u8 {
   options = cli.read<Options>("merge-review") catch e { return cli.report(e) }
   run(options) catch stop {
-    return io.report(stop.exit_code, "merge-review: {system.unquoted_line(stop.message)}")
+    io.print_error("merge-review: {stop.message}")
+    if stop.draft is some(draft) {
+      io.print_error("Your text was kept. To go on with it, add --resume {draft.display()}")
+    }
+
+    return stop.exit_code
   }
 
   0

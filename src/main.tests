@@ -143,7 +143,9 @@ test "nothing is written if the report can't be shown" with scenarios {
   with_tool(() => {
     ended = run_command("EDITOR=type:pruned PAGER=broken-pager merges.txt", has_terminal: true)
     expect ended.exit_code == 1
+    expect ended.stderr.starts_with("merge-review: the report couldn't be shown")
     expect read_file("merges.txt") == sample
+    expect read_file(draft_named_in(ended.stderr) else "") == pruned
   })
 }
 
@@ -163,4 +165,40 @@ test "whatever fails, the list is the old one or the new one" with scenarios {
   with_tool(() => check_all_or_nothing("EDITOR=type:pruned merges.txt -o new", reads: [
     "new --print",
   ]))
+}
+
+fn draft_named_in(message: Str) -> Str? { message.cut_text("--resume ").1?.trim() }
+
+test "unfinished work is kept, and can be resumed" with scenarios {
+  editor = each("type:pruned,fail", "type:misordered,again:type:pruned,again:fail")
+  with_tool(() => {
+    ended = run_command("EDITOR={editor} merges.txt")
+    draft = draft_named_in(ended.stderr) else panic("no draft was named")
+    expect run_command("EDITOR=quit merges.txt --resume {draft}").exit_code == 0
+    expect read_file("merges.txt") == pruned_list
+  })
+}
+
+test "a refused text is kept with its comments when the user gives up" with scenarios {
+  editor = each("type:misordered", "type:misordered,again:fail")
+  with_tool(() => {
+    ended = run_command("EDITOR={editor} merges.txt")
+    expect read_file(draft_named_in(ended.stderr) else "") == read_file("reopened")
+  })
+}
+
+test "the text is kept when the list can't be written" with scenarios {
+  with_tool(() => {
+    ended = run_command("EDITOR=type:pruned merges.txt -o absent/new")
+    expect ended.exit_code == 1
+    expect read_file(draft_named_in(ended.stderr) else "") == pruned
+  })
+}
+
+test "no draft is left when there's no work to lose" with scenarios {
+  editor = each("fail", "type:empty", "type:pruned")
+  with_tool(() => {
+    expect draft_named_in(run_command("EDITOR={editor} merges.txt").stderr) is none
+    expect main_host().run_function(() => io.list_names("temp")) == ["keep"]
+  })
 }
