@@ -23,6 +23,14 @@ Options is cli.Cli {
   list as "LIST", out as "-o --out FILE", resume as "--resume FILE"
 }
 
+// A list is saved only if it's the one that a report has described.
+claim before save_list(_, _, file) {
+  any show_report(_, outcome) returned _ { outcome.survivors == file.list }
+}
+
+// Nothing else writes a file, apart from drafts and whatever the editor and the pager do.
+claim never uses files except [files.read, save_list, save_draft, user.any_editor, user.any_pager]
+
 // Why a run ended without doing its job.
 data Stop {
   exit_code: u8,
@@ -83,6 +91,8 @@ fn edit_until_accepted(list: MergeList, edit text: Text) -> Outcome {
 }
 
 fn show_report(list: MergeList, outcome: Outcome) {
+  claim if succeeds { user.any_pager returned _ }
+
   user.any_pager(add => add(report.render(list.merges, outcome))) catch e {
     fail not_saved("the report couldn't be shown ({e}), so nothing was written")
   }
