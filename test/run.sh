@@ -1,6 +1,9 @@
 #!/bin/sh
-# Tests the output and exit codes of the built program, $PROGRAM. It runs in an empty folder.
+# Runs the built program, $PROGRAM, with scripts as its editor. It starts in an empty folder.
 set -eu
+unset VISUAL
+mkdir temp
+export TMPDIR="$PWD/temp"
 
 # Runs a command, saves what it prints in the files out and err, and checks its exit code.
 expect_exit() {
@@ -18,9 +21,35 @@ expect_text() {
   grep -qF -- "$2" "$1" || { echo "expected '$2' in $1, but got: $(cat "$1")"; exit 1; }
 }
 
-printf 'a b 9\nab c 8\n' > merges.txt
+printf '#version: 0.2\na b 9\nab c 8\nc d 7\n' > merges.txt
+cp merges.txt original
 expect_exit 0 "$PROGRAM" merges.txt --print
 expect_text out '     1  ab                c                         8'
+
+# Saving the text unedited changes nothing.
+expect_exit 0 env EDITOR=true "$PROGRAM" merges.txt --out same
+cmp original same
+
+# This editor turns the lines upside down, and deletes the refused one when the text comes back.
+cat > editor <<'END'
+if grep -q REFUSED "$1"; then cp "$1" reopened; grep -v REFUSED "$1"; else sort -rn "$1"; fi > next
+cp next "$1"
+END
+expect_exit 0 env EDITOR='sh editor' "$PROGRAM" merges.txt --out reordered
+expect_text reopened "8  # REFUSED because it's above merge 0, which makes its part ab"
+printf '#version: 0.2\nc d 7\na b 9\n' | cmp - reordered
+cmp original merges.txt
+
+# This editor deletes the first merge.
+echo 'grep -v "^ *0 " "$1" > next; cp next "$1"' > editor
+expect_exit 1 env EDITOR='sh editor' "$PROGRAM" merges.txt --out absent/new
+draft=$(sed -n 's/.*--resume //p' err)
+expect_exit 0 env EDITOR=true "$PROGRAM" merges.txt --resume "$draft"
+expect_text out 'built on ab from deleted merge 0'
+printf '#version: 0.2\nc d 7\n' | cmp - merges.txt
+
+expect_exit 1 env EDITOR=no-such-editor "$PROGRAM" merges.txt
+expect_text err 'exit code 127'
 
 expect_exit 2 "$PROGRAM" missing
 expect_text err 'no such file or folder'
