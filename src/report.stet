@@ -46,8 +46,10 @@ pub fn render(merges: [Merge], outcome: Outcome) -> Text {
   }
 
   is_reordered = outcome.survivors.merges != kept.map(rank => merges[rank])
-  "{merges.size.with_noun("merge", "merges")}: {deleted.size} deleted, {removed.size} removed by the cascade, "
-    + "{kept.size} kept {if is_reordered { "in a new order" } else { "in the same order" }}.\n"
+  order = if is_reordered { "a new order" } else { "the same order" }
+  "{merges.size.with_noun("merge", "merges")}: {deleted.size.with_commas()} deleted, "
+    + "{removed.size.with_commas()} removed by the cascade, "
+    + "{kept.size.with_commas()} kept in {order}.\n"
     + section("Deleted by you:", deleted)
     + section("Removed by the cascade:", removed)
 }

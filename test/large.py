@@ -42,6 +42,7 @@ def contents(name):
 
 assert review("") == 0
 assert contents("new") == contents("merges.txt")
+assert contents("paged").endswith(b" 200,000 kept in the same order.\n")
 
 # Upside down, every merge that's built on another is refused.
 assert review('if grep -q REFUSED "$1"; then cp "$1" reopened; else sort -rn -o "$1" "$1"; fi') == 1
