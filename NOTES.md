@@ -18,3 +18,19 @@
 5. The merges that stay are in the order that I gave them, with their parts and counts unchanged.
 6. I'm shown every merge that goes, and why, before the list is written.
 7. Whatever fails, my file holds the old list or the new one, and nobody else's change to it is overwritten.
+
+## Other rules that a user would notice
+- A list that already breaks rule 1 is refused with its line number, before the editor opens.
+- Ranks count from 0. A line is known by its rank, and can't be repeated. Merges can't be added.
+- Commenting a line out with `#` deletes it. A comment may also follow a line's count. Comments aren't saved.
+- A text that has only comments left saves an empty list. One with nothing at all cancels.
+- A merge above one of its parts is refused even if the cascade would have removed it.
+- An edit that only deletes is never refused. If a token's only other maker always came later, the merges in between
+  that need the token are removed.
+- Lines that can't be read are refused first, and the order is checked once they're mended.
+- Leaving a refused text as it is ends the run, and writes nothing.
+- If the editor or the pager fails, nothing is written.
+- Drafts are kept in the temporary folder, and are never removed by this program. A draft is for the list that it came
+  from: any merge that it doesn't mention counts as deleted.
+- Each surviving line keeps its spacing and its line ending. A last line with no ending gets one if it moves up.
+- Blank lines are allowed only at the end of the list's file.
