@@ -69,7 +69,6 @@ pub fn read_edit(text: Str, merges: [Merge]) -> Edit {
   var order = List<Size>(), lines = List<Size>(), complaints = List<Complaint>()
   var seen = Set<Size>()
   for index, line in text.lines() {
-    invariant is_order(order, merges.size) and lines.size == order.size
     invariant every rank in order { seen.has(rank) }
 
     found = rank_on(line, merges) catch bad {

@@ -73,7 +73,6 @@ pub fn parse(input: [u8]) -> MergeFile {
   var found = List<Merge>(), at = header.size
   while at < content_end {
     invariant at <= input.size and header + joined(found) == input[..at]
-    invariant has_line_endings(found)
     invariant at == input.size or every merge in found { is_ended(merge) }
 
     end = end_of_line(input, at)

@@ -46,12 +46,6 @@ pub fn MergeList.checked(take merges: List<Merge>) -> MergeList {
       is_available(made, part) == is_made_before(merges, rank, part)
     }
 
-    invariant every done, earlier in merges {
-      if done < rank {
-        is_made_before(merges, done, earlier.left) and is_made_before(merges, done, earlier.right)
-      }
-    }
-
     if not is_available(made, merge.left) { fail MissingPart { rank, part: merge.left } }
     if not is_available(made, merge.right) { fail MissingPart { rank, part: merge.right } }
     made.add(merge.token)

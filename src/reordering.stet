@@ -53,10 +53,6 @@ pub fn misplaced_lines(merges: [Merge], order: [Size], fates: [Fate]) -> List<Mi
       }
     }
 
-    invariant every line in found {
-      line.at < order.size and is_misplaced(merges, order, fates, line.at, line.part)
-    }
-
     invariant every done in at..order.size {
       every part: Token {
         if is_misplaced(merges, order, fates, done, part) {

@@ -112,8 +112,6 @@ pub fn decide(list: MergeList, order: [Size]) -> Outcome {
     } by {
       nothing_depends(list.merges, order, rank)
     }
-
-    filter_all(order, rank => outcome.fates[rank] == :kept)
   }
 
   outcome
@@ -127,15 +125,13 @@ proof fn only_dependents_go(merges: [Merge], order: [Size], fates: [Fate], rank:
 
   if fates[rank] != :kept and order.find_where(line => line == rank) is some(at) {
     merge = merges[rank]
-    prove is_decided(merges, order, fates, at)
     part = if is_supplied(merges, order, fates, at, merge.left) { merge.right } else { merge.left }
-    prove not is_supplied(merges, order, fates, at, part)
-    prove not is_misplaced(merges, order, fates, at, part)
-    prove not is_made_below(merges, order, at, part)
-    prove is_made_before(merges, rank, part)
     maker = merges.find_where(other => other.token == part) else return
-    prove maker < rank
-    prove fates[maker] != :kept
+
+    // The part's first maker isn't below this line, or the edit would have been refused. It doesn't
+    // survive above it either, so it has gone, and its rank is lower.
+    prove not is_made_below(merges, order, at, part)
+    prove maker < rank and fates[maker] != :kept
     only_dependents_go(merges, order, fates, maker)
   }
 }
@@ -147,15 +143,10 @@ proof fn all_dependents_go(merges: [Merge], order: [Size], fates: [Fate], rank: 
   claim fates[rank] != :kept or not depends_on_deleted(merges, order, rank)
 
   if fates[rank] == :kept and order.find_where(line => line == rank) is some(at) {
-    prove is_decided(merges, order, fates, at)
     prove every maker in 0..rank {
       fates[maker] != :kept or not depends_on_deleted(merges, order, maker)
     } by {
       all_dependents_go(merges, order, fates, maker)
-    }
-
-    prove every maker in 0..rank {
-      if is_built_on(merges[rank], merges[maker]) { fates[maker] == :kept }
     }
   }
 }
@@ -165,7 +156,6 @@ proof fn nothing_depends(merges: [Merge], order: [Size], rank: Int) {
   decreases rank
   claim not depends_on_deleted(merges, order, rank)
 
-  prove order[rank] == rank
   prove every maker in 0..rank { not depends_on_deleted(merges, order, maker) } by {
     nothing_depends(merges, order, maker)
   }
