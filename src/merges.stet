@@ -10,7 +10,7 @@ pub type Merge {
   pub readonly count: Text?,      // The digits that say how often it fired, if the list has them.
   pub readonly source: List<u8>,  // Its line in the file, which is written back untouched.
 }
-  claim @token == @left + @right and @token.size >= 2
+  claim @token == @left + @right and @left.size > 0 and @right.size > 0
 
 pub fn Merge.new(left: [u8], right: [u8], count: Str?, source: [u8]) -> Merge {
   require not left.is_empty() and not right.is_empty()

@@ -23,6 +23,14 @@ pub spec fn is_misplaced(
   lacks(merges, order, fates, at, part) and is_made_below(merges, order, at, part)
 }
 
+// Whether the entry's maker makes its part, came before its line, and is now below it.
+pub spec fn names_maker(merges: [Merge], order: [Size], line: Misplaced) -> Bool {
+  line.at < order.size
+    and line.maker < order[line.at] < merges.size
+    and merges[line.maker].token == line.part
+    and any below in line.at + 1..order.size { order[below] == line.maker }
+}
+
 // Returns one entry for each misplaced line, from the bottom up.
 pub fn misplaced_lines(merges: [Merge], order: [Size], fates: [Fate]) -> List<Misplaced> {
   proved require is_cascade(merges, order, fates)
@@ -30,6 +38,7 @@ pub fn misplaced_lines(merges: [Merge], order: [Size], fates: [Fate]) -> List<Mi
     line.at < order.size and is_misplaced(merges, order, fates, line.at, line.part)
   }
 
+  claim every line in result { names_maker(merges, order, line) }
   claim every at in 0..order.size {
     every part: Token {
       if is_misplaced(merges, order, fates, at, part) {

@@ -20,10 +20,43 @@ spec fn depends_on_deleted(merges: [Merge], order: [Size], rank: Int) -> Bool {
   }
 }
 
-spec fn has_distinct_tokens(merges: [Merge]) -> Bool {
-  every rank, merge in merges {
-    every other in 0..rank { merges[other].token != merge.token }
+// Whether the merge was deleted, or every way to make one of its parts leads back to a deleted one.
+// That differs from `depends_on_deleted` only for a merge that rests on a token with two makers.
+spec fn is_cut_off(merges: [Merge], order: [Size], rank: Int) -> Bool {
+  decreases if 0 <= rank < merges.size { merges[rank].token.size } else { 0 }
+
+  if not 0 <= rank < merges.size { return false }
+  (every line in order { line != rank }) or any maker in 0..merges.size {
+    is_built_on(merges[rank], merges[maker]) and every other in 0..merges.size {
+      if merges[other].token == merges[maker].token { is_cut_off(merges, order, other) }
+    }
   }
+}
+
+// Whether the lines above position `at` are enough to build the part from single bytes.
+spec fn can_build(merges: [Merge], order: [Size], at: Int, part: [u8]) -> Bool {
+  decreases max(at, 0)
+
+  part.size == 1 or any above in 0..at {
+    order.get(above) is some(rank)
+      and merges.get(rank) is some(maker)
+      and maker.token == part
+      and can_build(merges, order, above, maker.left)
+      and can_build(merges, order, above, maker.right)
+  }
+}
+
+// Whether the line at position `at` was moved above the merge of rank `maker`, and so lost a part.
+pub spec fn is_above_part(merges: [Merge], order: [Size], at: Int, maker: Int) -> Bool {
+  0 <= at < order.size
+    and 0 <= maker < order[at] < merges.size
+    and is_built_on(merges[order[at]], merges[maker])
+    and (any below in at + 1..order.size { order[below] == maker })
+    and not can_build(merges, order, at, merges[maker].token)
+}
+
+pub spec fn is_at_fault(merges: [Merge], order: [Size], at: Int) -> Bool {
+  any maker in 0..merges.size { is_above_part(merges, order, at, maker) }
 }
 
 spec fn is_unedited(order: [Size], size: Int) -> Bool {
@@ -51,23 +84,41 @@ pub fn decide(list: MergeList, order: [Size]) -> Outcome {
     }
   }
 
-  // Every merge that does depend on one goes, unless some token can be made in a second way.
-  claim if succeeds and has_distinct_tokens(list.merges) {
-    every rank, fate in result.fates {
-      fate != :kept or not depends_on_deleted(list.merges, order, rank)
-    }
+  // Every merge that does depend on one goes, unless there's still a second way to build it.
+  claim if succeeds {
+    every rank, fate in result.fates { fate != :kept or not is_cut_off(list.merges, order, rank) }
   }
 
-  // An edit that puts a merge above the one that makes its part is refused.
-  claim if succeeds and has_distinct_tokens(list.merges) {
+  // An edit is refused exactly when it puts a merge above one that it needs for a part.
+  claim fails == any at in 0..order.size { is_at_fault(list.merges, order, at) }
+
+  // A refusal names all such lines and no others, each with the part and the merge that makes it.
+  claim if fails Refused { lines: named } {
+    (every line in named {
+      is_above_part(list.merges, order, line.at, line.maker)
+        and list.merges[line.maker].token == line.part
+    })
+      and every at in 0..order.size {
+        if is_at_fault(list.merges, order, at) {
+          any line in named { line.at == at }
+        }
+      }
+  }
+
+  // In an edit that's accepted, a merge is above a maker of its part only if the part has another.
+  claim if succeeds {
     every at, rank in order {
       every below in at + 1..order.size {
-        not is_built_on(list.merges[rank], list.merges[order[below]])
+        if is_built_on(list.merges[rank], list.merges[order[below]]) {
+          any other, merge in list.merges {
+            other != order[below] and merge.token == list.merges[order[below]].token
+          }
+        }
       }
     }
   }
 
-  // No other edit is refused.
+  // Only a reordering is refused, and never a plain deletion.
   claim if fails {
     any at, rank in order {
       any below in at + 1..order.size {
@@ -83,8 +134,27 @@ pub fn decide(list: MergeList, order: [Size]) -> Outcome {
 
   outcome = cascade.run(list, order)
   lines = reordering.misplaced_lines(list.merges, order, outcome.fates)
+  prove every at in 0..order.size {
+    every part: Token {
+      can_build(list.merges, order, at, part)
+        == is_supplied(list.merges, order, outcome.fates, at, part)
+    }
+  } by {
+    supplied_is_buildable(list.merges, order, outcome.fates, at)
+  }
+
+  prove every line in lines { is_above_part(list.merges, order, line.at, line.maker) }
+  prove every at in 0..order.size {
+    every maker in 0..list.merges.size {
+      if is_above_part(list.merges, order, at, maker) {
+        is_misplaced(list.merges, order, outcome.fates, at, list.merges[maker].token)
+      }
+    }
+  }
+
   if not lines.is_empty() {
     prove is_made_below(list.merges, order, lines[0].at, lines[0].part)
+    prove is_at_fault(list.merges, order, lines[0].at)
     fail Refused { lines }
   }
 
@@ -95,13 +165,9 @@ pub fn decide(list: MergeList, order: [Size]) -> Outcome {
   }
 
   prove every rank in 0..list.merges.size {
-    if has_distinct_tokens(list.merges) {
-      outcome.fates[rank] != :kept or not depends_on_deleted(list.merges, order, rank)
-    }
+    outcome.fates[rank] != :kept or not is_cut_off(list.merges, order, rank)
   } by {
-    if has_distinct_tokens(list.merges) {
-      all_dependents_go(list.merges, order, outcome.fates, rank)
-    }
+    all_dependents_go(list.merges, order, outcome.fates, rank)
   }
 
   prove if is_unedited(order, list.merges.size) {
@@ -137,17 +203,37 @@ proof fn only_dependents_go(merges: [Merge], order: [Size], fates: [Fate], rank:
 }
 
 proof fn all_dependents_go(merges: [Merge], order: [Size], fates: [Fate], rank: Int) {
-  require has_distinct_tokens(merges), is_cascade(merges, order, fates)
+  require is_cascade(merges, order, fates)
   require 0 <= rank < merges.size
-  decreases rank
-  claim fates[rank] != :kept or not depends_on_deleted(merges, order, rank)
+  decreases merges[rank].token.size
+  claim fates[rank] != :kept or not is_cut_off(merges, order, rank)
 
   if fates[rank] == :kept and order.find_where(line => line == rank) is some(at) {
-    prove every maker in 0..rank {
-      fates[maker] != :kept or not depends_on_deleted(merges, order, maker)
+    prove is_decided(merges, order, fates, at)
+    prove every maker in 0..merges.size {
+      if is_built_on(merges[rank], merges[maker]) {
+        fates[maker] != :kept or not is_cut_off(merges, order, maker)
+      }
     } by {
       all_dependents_go(merges, order, fates, maker)
     }
+  }
+}
+
+proof fn supplied_is_buildable(merges: [Merge], order: [Size], fates: [Fate], at: Int) {
+  require is_cascade(merges, order, fates), 0 <= at < order.size
+  decreases at
+  claim every part: Token {
+    can_build(merges, order, at, part) == is_supplied(merges, order, fates, at, part)
+  }
+
+  prove every above in 0..at {
+    (fates[order[above]] == :kept)
+      == (can_build(merges, order, above, merges[order[above]].left)
+        and can_build(merges, order, above, merges[order[above]].right))
+  } by {
+    supplied_is_buildable(merges, order, fates, above)
+    prove is_decided(merges, order, fates, above)
   }
 }
 

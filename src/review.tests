@@ -74,3 +74,11 @@ test "every edit of a list with two ways to make a token matches the model" {
   // a b, b a, ab a, aba b, a ba, aba abab
   try_every_edit(trained([(0, 1), (1, 0), (2, 0), (4, 1), (0, 3), (4, 5)]), [])
 }
+
+test "two ways to make one token change nothing for the other merges" {
+  list = list_of("a b, b c, ab c, a bc, x y, xy z")
+  expect decide(list, [0, 1, 2, 3, 5]).survivors.merges == list.merges[..4]
+  expect decide(list, [0, 1, 2, 3, 5, 4]) fails Refused {
+    lines: [Misplaced { at: 4, maker: 4, .. }],
+  }
+}
