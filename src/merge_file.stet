@@ -1,5 +1,5 @@
 // The merge list's file: an optional `#version` line, and then `LEFT RIGHT COUNT` on each line.
-import ./merges { Merge, MergeList, MissingPart }
+import ./merges { Merge, MergeList, MissingPart, is_count, is_same_merge }
 import ./spelling
 
 pub data MergeFile {
@@ -36,8 +36,21 @@ fn header_size(input: [u8]) -> Size {
   if input[start..].starts_with("#version") { end_of_line(input, start) } else { start }
 }
 
+// Whether the line has this merge's two parts and its count, and nothing else.
+pub spec fn spells(line: [u8], merge: Merge) -> Bool {
+  words = line.word_list()
+  is_utf8(line)
+    and words.size == (if merge.count is none { 2 } else { 3 })
+    and spelling.is_spelled(words[0], merge.left)
+    and spelling.is_spelled(words[1], merge.right)
+    and if merge.count is some(digits) { words[2] == digits.bytes }
+}
+
 fn parse_line(source: [u8]) -> Merge {
-  claim if succeeds { result.source == source }
+  claim if succeeds { result.source == source and spells(source, result) }
+  claim every meant: Merge {
+    if spells(source, meant) { succeeds and is_same_merge(result, meant) }
+  }
 
   text = source.utf8() else fail Problem.not_utf8
   words = text.words().list()
@@ -45,9 +58,7 @@ fn parse_line(source: [u8]) -> Merge {
   left = spelling.from_file(words[0]) else fail Problem.bad_letter
   right = spelling.from_file(words[1]) else fail Problem.bad_letter
   count = words.get(2)
-  if count is some(digits) and not digits.bytes.all(byte => byte.is_digit()) {
-    fail Problem.bad_count
-  }
+  if count is some(digits) and not is_count(digits) { fail Problem.bad_count }
 
   Merge(left, right, count, source)
 }
@@ -67,12 +78,17 @@ pub fn parse(input: [u8]) -> MergeFile {
       and result.header + joined(result.list.merges) + result.trailer == input
   }
 
+  claim if succeeds {
+    every merge in result.list.merges { spells(merge.source, merge) }
+  }
+
   header = input[..header_size(input)]
   first_line_number = if header.has('\n') { 2 } else { 1 }
   content_end = input.trim_end().size
   var found = List<Merge>(), at = header.size
   while at < content_end {
     invariant at <= input.size and header + joined(found) == input[..at]
+    invariant every merge in found { spells(merge.source, merge) }
     invariant at == input.size or every merge in found { is_ended(merge) }
 
     end = end_of_line(input, at)

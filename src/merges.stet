@@ -11,9 +11,20 @@ pub type Merge {
   pub readonly source: List<u8>,  // Its line in the file, which is written back untouched.
 }
   claim @token == @left + @right and @left.size > 0 and @right.size > 0
+  claim if @count is some(digits) { is_count(digits) }
+
+pub fn is_count(digits: Str) -> Bool {
+  not digits.is_empty() and digits.bytes.all(byte => byte.is_digit())
+}
+
+// Whether they're the same to a tokenizer, whatever their lines' spacing and endings.
+pub spec fn is_same_merge(a: Merge, b: Merge) -> Bool {
+  a.left == b.left and a.right == b.right and a.count == b.count
+}
 
 pub fn Merge.new(left: [u8], right: [u8], count: Str?, source: [u8]) -> Merge {
   require not left.is_empty() and not right.is_empty()
+  require if count is some(digits) { is_count(digits) }
 
   Merge { left, right, token: concat([left, right]), count, source }
 }

@@ -2,8 +2,25 @@
 import unicode
 import ./merges { Token }
 
-// The file uses GPT-2's alphabet, which has one visible character for each byte.
+// The file uses GPT-2's alphabet, which has one visible character for each byte. As GPT-2 defines
+// it, visible bytes stand for themselves, and the others count up from 256.
+pub spec fn code_for(byte: u8) -> Int {
+  match byte {
+    0..=32 => 256 + Int(byte)
+    127..=160 => 256 + 33 + Int(byte) - 127
+    173 => 256 + 33 + 34
+    else => Int(byte)
+  }
+}
+
+// Whether this is how the file writes the token.
+pub spec fn is_spelled(word: [u8], token: [u8]) -> Bool {
+  utf8_chars(word) == token.map(byte => code_for(byte))
+}
+
 fn byte_for(letter: Char) -> u8? {
+  claim every byte: u8 { (result == byte) == (code_for(byte) == Int(letter)) }
+
   code = Int(letter)
   match code {
     0x21..=0x7e | 0xa1..=0xac | 0xae..=0xff => u8(code)
@@ -16,8 +33,18 @@ fn byte_for(letter: Char) -> u8? {
 
 // Returns none if the word has a character that isn't in that alphabet.
 pub fn from_file(word: Str) -> Token? {
+  claim if result is some(found) { is_spelled(word, found) }
+  claim every meant: Token {
+    if is_spelled(word, meant) { result == meant }
+  }
+
   var token = Token()
-  for letter in word.chars { token.push(try byte_for(letter)) }
+  for letter in word.chars {
+    invariant utf8_chars(word) == token.map(byte => code_for(byte)) + utf8_chars(_rest)
+
+    token.push(try byte_for(letter))
+  }
+
   token
 }
 
