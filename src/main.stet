@@ -74,6 +74,10 @@ fn open_editor(text: Str) -> Text {
 
 // Leaves the user's latest work in `text`, even if it fails.
 fn edit_until_accepted(list: MergeList, edit text: Text) -> Outcome {
+  claim if succeeds {
+    every merge in result.survivors.merges { list.merges.has(merge) }
+  }
+
   loop {
     opened = copy text
     text = open_editor(opened)
@@ -125,7 +129,7 @@ fn review(file: MergeFile, first_text: Str, target: Path, seen: Snapshot) {
   {
     outcome = edit_until_accepted(file.list, edit text)
     show_report(file.list, outcome)
-    save_list(target, seen, MergeFile { ..file, list: outcome.survivors })
+    save_list(target, seen, file.with_list(outcome.survivors))
     count = outcome.survivors.merges.size.with_noun("merge", "merges")
     io.print_error("Wrote {count} to {target.display()}.")
   } catch stop {

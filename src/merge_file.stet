@@ -1,13 +1,27 @@
 // The merge list's file: an optional `#version` line, and then `LEFT RIGHT COUNT` on each line.
-import ./merges { Merge, MergeList, MissingPart, is_count, is_same_merge }
+part proofs/merge_file
+
+import ./merges {
+  Merge, MergeList, MissingPart, is_count, is_same_list, is_same_merge, is_well_built,
+}
+import ./plain_text { is_all_space }
 import ./spelling
 
-pub data MergeFile {
-  header: List<u8>,  // The byte order mark and the `#version` line, if it has them.
-  list: MergeList,
-  trailer: List<u8>,  // Any blank lines at the end.
-  newline: List<u8>,  // What to end the last line with, if it has no ending and is moved up.
+pub type MergeFile {
+  pub readonly header: List<u8>,  // The byte order mark and the `#version` line, if it has them.
+  pub readonly list: MergeList,
+  pub readonly trailer: List<u8>,  // Any blank lines at the end.
+  // What to end the last line with, if it has no ending and is moved up.
+  pub readonly newline: List<u8>,
 }
+  claim start_of_merges(@header) == @header.size
+  claim is_all_space(@trailer) and (@newline == "\n".bytes or @newline == "\r\n".bytes)
+  claim every merge in @list.merges { is_line(merge.source) and spells(merge.source, merge) }
+  // A line can only lack its ending if it was the last thing in the file.
+  claim every merge in @list.merges { is_ended(merge.source) or @trailer.is_empty() }
+  claim is_ended(@header)
+    or not has_version(@header)
+    or (@list.merges.is_empty() and @trailer.is_empty())
 
 pub table Problem | message: Str {
   not_utf8        | "the line isn't UTF-8"
@@ -20,20 +34,41 @@ pub data InvalidFile { line_number: Int, message: Text }
 
 const byte_order_mark = "\u{feff}"
 
-// Returns the position just after the line that begins at `start`.
-fn end_of_line(input: [u8], start: Size) -> Size {
-  require start < input.size
-  claim start < result <= input.size
-  claim result == input.size or input[result - 1] == '\n'
+// ## What a file means
 
-  if input[start..].find('\n') is some(size) { start + size + 1 } else { input.size }
+spec fn is_ended(line: [u8]) -> Bool { line.last() == '\n' }
+
+spec fn is_line(line: [u8]) -> Bool {
+  every at in 0..line.size - 1 { line[at] != '\n' }
 }
 
-fn header_size(input: [u8]) -> Size {
-  claim result <= input.size
+spec fn first_line_size(text: [u8]) -> Int { min(text.find_or_end('\n') + 1, text.size) }
 
-  start = if input.starts_with(byte_order_mark) { byte_order_mark.size } else { 0 }
-  if input[start..].starts_with("#version") { end_of_line(input, start) } else { start }
+spec fn mark_size(input: [u8]) -> Int {
+  if input.starts_with(byte_order_mark) { 3 } else { 0 }
+}
+
+spec fn has_version(input: [u8]) -> Bool { input[mark_size(input)..].starts_with("#version") }
+
+spec fn start_of_merges(input: [u8]) -> Int {
+  if has_version(input) { first_line_size(input) } else { mark_size(input) }
+}
+
+// The lines with their endings, apart from any blank ones at the end.
+spec fn lines_of(text: [u8]) -> [[u8]] {
+  decreases text.size
+
+  if is_all_space(text) { return [] }
+  [text[..first_line_size(text)]] + lines_of(text[first_line_size(text)..])
+}
+
+spec fn spell_each(lines: [[u8]], merges: [Merge]) -> Bool {
+  lines.size == merges.size and every rank, merge in merges { spells(lines[rank], merge) }
+}
+
+// Whether the file lists these merges, in this order, and no others.
+pub spec fn is_file_of(input: [u8], merges: [Merge]) -> Bool {
+  spell_each(lines_of(input[start_of_merges(input)..]), merges)
 }
 
 // Whether the line has this merge's two parts and its count, and nothing else.
@@ -44,6 +79,26 @@ pub spec fn spells(line: [u8], merge: Merge) -> Bool {
     and spelling.is_spelled(words[0], merge.left)
     and spelling.is_spelled(words[1], merge.right)
     and if merge.count is some(digits) { words[2] == digits.bytes }
+}
+
+// ## Reading
+
+// Returns the position just after the line that begins at `start`.
+fn end_of_line(input: [u8], start: Size) -> Size {
+  require start < input.size
+  claim start < result <= input.size
+  claim result == start + first_line_size(input[start..])
+  claim result == input.size or input[result - 1] == '\n'
+
+  if input[start..].find('\n') is some(size) { start + size + 1 } else { input.size }
+}
+
+fn header_size(input: [u8]) -> Size {
+  claim result <= input.size
+  claim result == start_of_merges(input)
+
+  start = if input.starts_with(byte_order_mark) { byte_order_mark.size } else { 0 }
+  if input[start..].starts_with("#version") { end_of_line(input, start) } else { start }
 }
 
 fn parse_line(source: [u8]) -> Merge {
@@ -65,11 +120,9 @@ fn parse_line(source: [u8]) -> Merge {
 
 spec fn joined(merges: [Merge]) -> [u8] { merges.flat_map(merge => merge.source) }
 
-fn is_ended(merge: Merge) -> Bool { merge.source.last() == '\n' }
-
 // Only the last line may lack a line ending.
 spec fn has_line_endings(merges: [Merge]) -> Bool {
-  every rank, merge in merges { rank == merges.size - 1 or is_ended(merge) }
+  every rank, merge in merges { rank == merges.size - 1 or is_ended(merge.source) }
 }
 
 pub fn parse(input: [u8]) -> MergeFile {
@@ -78,26 +131,49 @@ pub fn parse(input: [u8]) -> MergeFile {
       and result.header + joined(result.list.merges) + result.trailer == input
   }
 
-  claim if succeeds {
-    every merge in result.list.merges { spells(merge.source, merge) }
+  // It gives the list that the file spells, and refuses no file that spells a valid one.
+  claim if succeeds { is_file_of(input, result.list.merges) }
+  claim every meant: MergeList {
+    if is_file_of(input, meant.merges) {
+      succeeds and is_same_list(result.list.merges, meant.merges)
+    }
   }
 
   header = input[..header_size(input)]
   first_line_number = if header.has('\n') { 2 } else { 1 }
   content_end = input.trim_end().size
+  spec lines = lines_of(input[header.size..])
+  proof header_stands_alone(input)
   var found = List<Merge>(), at = header.size
   while at < content_end {
     invariant at <= input.size and header + joined(found) == input[..at]
-    invariant every merge in found { spells(merge.source, merge) }
-    invariant at == input.size or every merge in found { is_ended(merge) }
+    invariant every merge in found { is_line(merge.source) and spells(merge.source, merge) }
+    invariant lines == found.map(merge => merge.source) + lines_of(input[at..])
+    invariant every meant: MergeList {
+      if spell_each(lines, meant.merges) {
+        every rank, merge in found { is_same_merge(merge, meant.merges[rank]) }
+      }
+    }
+
+    invariant found.is_empty() == (at == header.size)
+    invariant at == input.size or every merge in found { is_ended(merge.source) }
 
     end = end_of_line(input, at)
+    prove not input[at..][content_end - 1 - at].is_space()
+    prove lines_of(input[at..]) == [input[at..end]] + lines_of(input[end..])
+    prove lines[found.size] == input[at..end]
     merge = parse_line(input[at..end]) catch problem {
       fail InvalidFile { line_number: first_line_number + found.size, message: problem.message }
     }
 
     found.push(merge)
     at = end
+  }
+
+  prove is_all_space(input[at..])
+  prove lines == found.map(merge => merge.source)
+  prove every meant: MergeList {
+    if spell_each(lines, meant.merges) { is_well_built(found) }
   }
 
   list = MergeList.checked(found) catch missing {
@@ -111,17 +187,41 @@ pub fn parse(input: [u8]) -> MergeFile {
   MergeFile { header, list, trailer: input[at..], newline: newline.bytes }
 }
 
+// ## Writing
+
+// The same file, with some of its merges in any order.
+pub fn MergeFile.with_list(self, list: MergeList) -> MergeFile {
+  proved require every merge in list.merges { @list.merges.has(merge) }
+  claim result.list == list and result.header == @header and result.trailer == @trailer
+
+  MergeFile { ..self, list }
+}
+
+// A merge's line, as it's written when another follows it.
+spec fn ended(merge: Merge, newline: [u8]) -> [u8] {
+  if is_ended(merge.source) { merge.source } else { merge.source + newline }
+}
+
+spec fn written(merges: [Merge], newline: [u8]) -> [u8] {
+  if merges.size <= 1 { return joined(merges) }
+  ended(merges[0], newline) + written(merges[1..], newline)
+}
+
 pub fn MergeFile.bytes(self) -> List<u8> {
+  claim is_file_of(result, @list.merges)
   claim if has_line_endings(@list.merges) { result == @header + joined(@list.merges) + @trailer }
 
   var output = copy @header
   for rank, merge in @list.merges {
     invariant if has_line_endings(@list.merges) { output == @header + joined(@list.merges[..rank]) }
+    invariant output + written(@list.merges[rank..], @newline)
+      == @header + written(@list.merges, @newline)
 
     output.extend(merge.source)
-    if rank < @list.merges.size - 1 and not is_ended(merge) { output.extend(@newline) }
+    if rank < @list.merges.size - 1 and merge.source.last() != '\n' { output.extend(@newline) }
   }
 
+  proof written_file_is_read(self)
   output + @trailer
 }
 
@@ -130,4 +230,12 @@ pub fn writes_back(input: [u8]) -> Bool {
   claim if succeeds { result }
 
   parse(input).bytes() == input
+}
+
+// What's written for a list, however it was pruned or reordered, is read back as that list.
+pub fn reads_back(file: MergeFile) -> ProofOnly<Bool> {
+  claim succeeds and result
+
+  again = parse(file.bytes())
+  proof_only(is_same_list(again.list.merges, file.list.merges))
 }

@@ -20,7 +20,7 @@ test "files of every layout are accepted, and written back as they were" {
 test "a last line with no ending gets one when it moves up" {
   newline = each("\n", "\r\n")
   file = parse("a b 2{newline}c d 1")
-  swapped = MergeFile { ..file, list: MergeList.checked(file.list.merges.reversed()) }
+  swapped = file.with_list(MergeList.checked(file.list.merges.reversed()))
   expect swapped.bytes() == "c d 1{newline}a b 2{newline}".bytes
 }
 
@@ -45,4 +45,12 @@ test "damaged input doesn't crash or hang the reader" (position: u16, new_byte: 
   index = Int(position) % input.size
   if new_byte is some(byte) { input[index] = byte } else { input.truncate(index) }
   _ = tasks.isolated(limits: tasks.Limits { cpu: :total(1s) }, () => failure_of(input))
+}
+
+test "a pruned or reordered list is written with its header and its own lines" {
+  file = parse("\u{feff}#version: 0.2\r\n# v  3\r\nĠ t\n#v e\t01\r\n\r\n")
+  [hash, space, built] = file.list.merges else panic("three merges")
+  expect file.with_list(MergeList.checked([space, hash, built])).bytes()
+    == "\u{feff}#version: 0.2\r\nĠ t\n# v  3\r\n#v e\t01\r\n\r\n".bytes
+  expect file.with_list(MergeList.checked([])).bytes() == "\u{feff}#version: 0.2\r\n\r\n".bytes
 }

@@ -22,6 +22,10 @@ pub spec fn is_same_merge(a: Merge, b: Merge) -> Bool {
   a.left == b.left and a.right == b.right and a.count == b.count
 }
 
+pub spec fn is_same_list(a: [Merge], b: [Merge]) -> Bool {
+  a.size == b.size and every rank, merge in a { is_same_merge(merge, b[rank]) }
+}
+
 pub fn Merge.new(left: [u8], right: [u8], count: Str?, source: [u8]) -> Merge {
   require not left.is_empty() and not right.is_empty()
   require if count is some(digits) { is_count(digits) }

@@ -14,6 +14,10 @@ pub type Verdict =
 const marker = "# REFUSED because"
 
 pub fn judge(saved: Str, list: MergeList) -> Verdict {
+  claim if result is :accepted(outcome) {
+    every merge in outcome.survivors.merges { list.merges.has(merge) }
+  }
+
   text = without_refusals(saved.trim_prefix("\u{feff}"))
   if text.is_blank() { return :canceled }
 

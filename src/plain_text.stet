@@ -1,0 +1,40 @@
+// Facts about the words and the lines of a text, for the proofs of the formats.
+
+pub spec fn is_all_space(text: [u8]) -> Bool {
+  every byte in text { byte.is_space() }
+}
+
+pub proof fn spaces_have_no_words(text: [u8]) {
+  claim is_all_space(text) == (text.word_list().size == 0)
+}
+
+// Two texts keep their words when they're joined at a space.
+pub proof fn words_join(a: [u8], b: [u8]) {
+  require a.size == 0 or b.size == 0 or a[a.size - 1].is_space() or b[0].is_space()
+  decreases a.size
+  claim (a + b).word_list() == a.word_list() + b.word_list()
+
+  if a.size == 0 or b.size == 0 { return }
+  if a[0].is_space() {
+    space_is_skipped(a)
+    space_is_skipped(a + b)
+    prove (a + b)[1..] == a[1..] + b
+    words_join(a[1..], b)
+  } else {
+    end = a.word_end(1)
+    prove (a + b).word_end(1) == end
+    prove (a + b)[end..] == a[end..] + b
+    words_join(a[end..], b)
+  }
+}
+
+proof fn space_is_skipped(text: [u8]) {
+  require text.size > 0, text[0].is_space()
+  claim text.word_list() == text[1..].word_list()
+
+  start = text.word_start(0)
+  prove text[1..].word_start(0) == start - 1
+  if start < text.size {
+    prove text[1..].word_end(start) == text.word_end(start + 1) - 1
+  }
+}
