@@ -17,6 +17,8 @@ pub const headings: [Text; 4] = ["# rank", "left", "right", "fired"]
 
 // The words of a merge's line.
 pub fn fields(rank: Int, merge: Merge) -> [Text; 4] {
+  claim result[1] == spelling.shown(merge.left) and result[2] == spelling.shown(merge.right)
+
   ["{rank}", spelling.readable(merge.left), spelling.readable(merge.right), merge.count else "-"]
 }
 
@@ -41,10 +43,60 @@ pub data Edit { order: List<Size>, lines: List<Size> }
 
 data BadLine { reason: Text }
 
+// Whether the line is blank or a comment.
+pub spec fn is_remark(line: [u8]) -> Bool {
+  words = line.word_list()
+  words.size == 0 or words[0].starts_with("#")
+}
+
+// The number that the line begins with.
+pub spec fn rank_of(line: [u8]) -> Int? { (try line.word_list().first()).parse_digits(10) }
+
+// Whether the line has this merge's parts and count after its rank, and then at most a comment.
+pub spec fn shows(line: [u8], rank: Int, merge: Merge) -> Bool {
+  words = line.word_list()
+  words.size >= 4
+    and words[0] == signed_decimal(rank)
+    and words[1] == spelling.shown(merge.left)
+    and words[2] == spelling.shown(merge.right)
+    and words[3] == (merge.count else "-").bytes
+    and (words.size == 4 or words[4].starts_with("#"))
+}
+
+// Whether it's the line of one of these merges.
+pub spec fn is_listed(line: [u8], merges: [Merge]) -> Bool {
+  rank_of(line) is some(rank) and 0 <= rank < merges.size and shows(line, rank, merges[rank])
+}
+
+// Whether the line isn't one of the list's, or repeats one that's above it.
+pub spec fn is_unreadable(text: [[u8]], at: Int, merges: [Merge]) -> Bool {
+  0 <= at < text.size
+    and not is_remark(text[at])
+    and (not is_listed(text[at], merges) or any above in 0..at {
+      is_listed(text[above], merges) and rank_of(text[above]) == rank_of(text[at])
+    })
+}
+
+// Whether the edit has each line that isn't a remark, from top to bottom, with the rank on it.
+pub spec fn is_edit_of(text: [[u8]], edited: Edit) -> Bool {
+  edited.lines.size == edited.order.size
+    and (every at, line in edited.lines {
+      line < text.size and not is_remark(text[line]) and rank_of(text[line]) == edited.order[at]
+    })
+    and (every at, line in edited.lines {
+      every above in 0..at { edited.lines[above] < line }
+    })
+    and every index, line in text {
+      is_remark(line) or any listed in edited.lines { listed == index }
+    }
+}
+
 // Returns none for a comment or a blank line. The other words have to match the rank, or
 // renumbering the lines would quietly keep the wrong merges.
 fn rank_on(line: Str, merges: [Merge]) -> Size? {
-  claim if succeeds and result is some(rank) { rank < merges.size }
+  claim succeeds == (is_remark(line) or is_listed(line, merges))
+  claim if succeeds { (result is none) == is_remark(line) }
+  claim if succeeds and result is some(rank) { rank < merges.size and rank_of(line) == rank }
 
   words = line.words().list()
   first = try words.first()
@@ -53,24 +105,52 @@ fn rank_on(line: Str, merges: [Merge]) -> Size? {
   if number >= merges.size { fail BadLine { reason: "no merge has the rank {number}" } }
 
   rank = Size(number)
-  expected = fields(rank, merges[rank]).join(" ")
+  expected = fields(rank, merges[rank])
   has_extra_words = words.get(4) is some(word) and not word.starts_with("#")
-  if words.first_items(4).join(" ") != expected or has_extra_words {
-    fail BadLine { reason: "it was changed from: {expected}" }
+  is_unchanged = words.size >= 4 and every at in 0..4 { words[at] == expected[at] }
+  if not is_unchanged or has_extra_words {
+    fail BadLine { reason: "it was changed from: {expected.join(" ")}" }
   }
 
   rank
 }
 
-pub fn read_edit(text: Str, merges: [Merge]) -> Edit {
-  claim if succeeds { is_order(result.order, merges.size) }
-  claim if succeeds { result.lines.size == result.order.size }
+pub fn read_edit(text: [Str], merges: [Merge]) -> Edit {
+  claim if succeeds {
+    is_order(result.order, merges.size) and is_edit_of(text, result)
+  }
+
+  // It refuses the lines that can't be read, and no others.
+  claim fails == any at in 0..text.size { is_unreadable(text, at, merges) }
+  claim if fails Complaints { lines: named } {
+    every at: Size {
+      is_unreadable(text, at, merges) == any complaint in named { complaint.line == at }
+    }
+  }
 
   var order = List<Size>(), lines = List<Size>(), complaints = List<Complaint>()
   var seen = Set<Size>()
-  for index, line in text.lines() {
+  for index, line in text {
     invariant every rank in order { seen.has(rank) }
+    invariant every rank: Size {
+      seen.has(rank) == any above in 0..index {
+        is_listed(text[above], merges) and rank_of(text[above]) == rank
+      }
+    }
 
+    invariant every complaint in complaints {
+      complaint.line < index and is_unreadable(text, complaint.line, merges)
+    }
+
+    invariant every at in 0..index {
+      if is_unreadable(text, at, merges) {
+        any complaint in complaints { complaint.line == at }
+      }
+    }
+
+    invariant if complaints.is_empty() { is_edit_of(text[..index], Edit { order, lines }) }
+
+    prove if is_remark(line) { rank_of(line) is none }
     found = rank_on(line, merges) catch bad {
       complaints.push(Complaint { line: index, reason: bad.reason })
       continue

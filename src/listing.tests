@@ -19,7 +19,7 @@ test "the unedited text reads back as every merge in order" (
     Merge(concat([[byte], text]), concat([bytes, "{letter}"]), digits, "")
   })
 
-  expect read_edit(render(found), found).order.map(rank => Int(rank))
+  expect read_edit(render(found).lines(), found).order.map(rank => Int(rank))
     == List.filled_by(found.size, rank => rank)
 }
 
@@ -27,11 +27,11 @@ const pairs = "a b, # #, ab c"
 
 test "comments, blank lines, spacing and line endings don't matter" {
   text = "# 0 a b 100\r\n\r\n\t2\tab c   98 # keep this\r\n1 # # 99"
-  expect read_edit(text, merges_of(pairs)) == Edit { order: [2, 1], lines: [2, 3] }
+  expect read_edit(text.lines(), merges_of(pairs)) == Edit { order: [2, 1], lines: [2, 3] }
 }
 
 fn complaints_about(text: Str) -> List<Text> {
-  _ = read_edit(text, merges_of(pairs)) catch e {
+  _ = read_edit(text.lines(), merges_of(pairs)) catch e {
     return e.lines.map(complaint => "{complaint.line}: {complaint.reason}")
   }
 

@@ -67,10 +67,34 @@ table short_form(byte: u8) -> Str? {
   else => none
 }
 
+spec fn hex_digit(value: Int) -> u8 { "0123456789abcdef".bytes[value.floor_mod(16)] }
+
+// What a person reads for the token's bytes from `at` on.
+spec fn shown_from(token: Token, at: Int) -> [u8] {
+  decreases token.size - at
+  claim every byte in result { not byte.is_space() }
+  claim (result.size > 0) == (0 <= at < token.size)
+
+  if not 0 <= at < token.size { return [] }
+  if short_form(token[at]) is some(form) {
+    form.bytes + shown_from(token, at + 1)
+  } else if token.decode_char(at) is some((letter, size)) and is_plainly_visible(letter) {
+    "{letter}".bytes + shown_from(token, at + size)
+  } else {
+    `\x`.bytes + [hex_digit(token[at] / 16), hex_digit(token[at])] + shown_from(token, at + 1)
+  }
+}
+
+pub spec fn shown(token: Token) -> [u8] { shown_from(token, 0) }
+
 // Spells the token as the text that it stands for, in one word that's safe to print.
 pub fn readable(token: [u8]) -> Text {
+  claim result == shown(token)
+
   var word = "", at = 0
   while at < token.size {
+    invariant word + shown_from(token, at) == shown(token)
+
     if short_form(token[at]) is some(form) {
       word.add(form)
       at += 1

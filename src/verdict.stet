@@ -21,7 +21,7 @@ pub fn judge(saved: Str, list: MergeList) -> Verdict {
   text = without_refusals(saved.trim_prefix("\u{feff}"))
   if text.is_blank() { return :canceled }
 
-  edited = listing.read_edit(text, list.merges) catch complaints {
+  edited = listing.read_edit(text.lines(), list.merges) catch complaints {
     return :refused(with_refusals(text, complaints.lines))
   }
 
