@@ -37,10 +37,14 @@ pub fn judge(saved: Str, list: MergeList) -> Verdict {
   :accepted(outcome)
 }
 
+// Some editors can end lines with a lone CR. If that didn't count, the first comment would run on
+// over every merge, and delete them all.
+fn lines_in(saved: Str) -> List<Str> { saved.lines().flat_map(line => line.split('\r').list()) }
+
 // Takes out the comments from the last refusal, and leaves the user's own.
 fn without_refusals(text: Str) -> Text {
   var cleaned = ""
-  for line in text.lines() {
+  for line in lines_in(text) {
     (before, refusal) = line.cut_text(marker)
     if refusal is not none and before.trim().is_empty() { continue }
     cleaned.add("{before.trim_end()}\n")

@@ -54,3 +54,8 @@ test "a line that's invisible, or that ends like one of our comments, is refused
   refused = refusal_of("0 a b 100\n" + each("\u{feff}", "a# REFUSED because"))
   expect refusal_of(refused) == refused
 }
+
+test "a text that's saved with carriage returns for line endings keeps its merges" {
+  text = "# rank left right fired\r0 a b 100  # REFUSED because of this\r2 c d 98 # mine\r1 ab c 99"
+  expect survivors_of(text + each("", "\r", "\n")) == ["ab", "cd", "abc"]
+}
