@@ -50,7 +50,21 @@ pub spec fn is_remark(line: [u8]) -> Bool {
 }
 
 // The number that the line begins with.
-pub spec fn rank_of(line: [u8]) -> Int? { (try line.word_list().first()).parse_digits(10) }
+pub spec fn rank_of(line: [u8]) -> Size? {
+  Size.of(try (try line.word_list().first()).parse_digits(10))
+}
+
+// The ranks that begin the lines, from top to bottom.
+pub spec fn ranks_in(text: [[u8]]) -> [Size] {
+  decreases text.size
+  claim every rank: Size {
+    result.has(rank) == any line in text { rank_of(line) == rank }
+  }
+
+  last = text.last() else return []
+  above = ranks_in(text[..text.size - 1])
+  if rank_of(last) is some(rank) { above + [rank] } else { above }
+}
 
 // Whether the line has this merge's parts and count after its rank, and then at most a comment.
 pub spec fn shows(line: [u8], rank: Int, merge: Merge) -> Bool {
@@ -120,6 +134,8 @@ pub fn read_edit(text: [Str], merges: [Merge]) -> Edit {
     is_order(result.order, merges.size) and is_edit_of(text, result)
   }
 
+  claim if succeeds { result.order == ranks_in(text) }
+
   // It refuses the lines that can't be read, and no others.
   claim fails == any at in 0..text.size { is_unreadable(text, at, merges) }
   claim if fails Complaints { lines: named } {
@@ -149,6 +165,7 @@ pub fn read_edit(text: [Str], merges: [Merge]) -> Edit {
     }
 
     invariant if complaints.is_empty() { is_edit_of(text[..index], Edit { order, lines }) }
+    invariant if complaints.is_empty() { order == ranks_in(text[..index]) }
 
     prove if is_remark(line) { rank_of(line) is none }
     found = rank_on(line, merges) catch bad {
