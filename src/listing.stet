@@ -2,6 +2,7 @@
 import unicode
 import ./cascade { is_order }
 import ./merges { Merge }
+import ./plain_text { is_one_line }
 import ./spelling
 
 const instructions = """
@@ -111,6 +112,7 @@ fn rank_on(line: Str, merges: [Merge]) -> Size? {
   claim succeeds == (is_remark(line) or is_listed(line, merges))
   claim if succeeds { (result is none) == is_remark(line) }
   claim if succeeds and result is some(rank) { rank < merges.size and rank_of(line) == rank }
+  claim if fails BadLine { reason } { is_one_line(reason) }
 
   words = line.words().list()
   first = try words.first()
@@ -135,6 +137,9 @@ pub fn read_edit(text: [Str], merges: [Merge]) -> Edit {
   }
 
   claim if succeeds { result.order == ranks_in(text) }
+  claim if succeeds {
+    every at, line in result.lines { ranks_in(text[..line]).size == at }
+  }
 
   // It refuses the lines that can't be read, and no others.
   claim fails == any at in 0..text.size { is_unreadable(text, at, merges) }
@@ -142,6 +147,10 @@ pub fn read_edit(text: [Str], merges: [Merge]) -> Edit {
     every at: Size {
       is_unreadable(text, at, merges) == any complaint in named { complaint.line == at }
     }
+  }
+
+  claim if fails Complaints { lines: named } {
+    every complaint in named { is_one_line(complaint.reason) }
   }
 
   var order = List<Size>(), lines = List<Size>(), complaints = List<Complaint>()
@@ -166,6 +175,11 @@ pub fn read_edit(text: [Str], merges: [Merge]) -> Edit {
 
     invariant if complaints.is_empty() { is_edit_of(text[..index], Edit { order, lines }) }
     invariant if complaints.is_empty() { order == ranks_in(text[..index]) }
+    invariant if complaints.is_empty() {
+      every at, listed in lines { ranks_in(text[..listed]).size == at }
+    }
+
+    invariant every complaint in complaints { is_one_line(complaint.reason) }
 
     prove if is_remark(line) { rank_of(line) is none }
     found = rank_on(line, merges) catch bad {

@@ -38,3 +38,26 @@ proof fn space_is_skipped(text: [u8]) {
     prove text[1..].word_end(start) == text.word_end(start + 1) - 1
   }
 }
+
+pub spec fn is_one_line(text: [u8]) -> Bool {
+  every byte in text { byte != '\n' and byte != '\r' }
+}
+
+// Whether what's added to the text would begin a line.
+pub spec fn is_at_line_start(text: [u8]) -> Bool { text.size == 0 or text.last() == '\n' }
+
+pub proof fn line_is_added(text: [u8], line: [u8]) {
+  require is_at_line_start(text), is_one_line(line)
+  decreases text.size
+  claim (text + line + "\n").line_list() == text.line_list() + [line]
+
+  whole = text + line + "\n"
+  if text.size == 0 {
+    prove whole.find_or_end('\n') == line.size
+  } else {
+    end = text.find_or_end('\n')
+    prove whole.find_or_end('\n') == end
+    prove whole[end + 1..] == text[end + 1..] + line + "\n"
+    line_is_added(text[end + 1..], line)
+  }
+}

@@ -2,9 +2,9 @@
 part proofs/verdict
 
 import ./cascade { Outcome, is_cascade }
-import ./listing { Complaint, is_listed, is_remark, rank_of, ranks_in }
+import ./listing { Complaint, is_listed, is_remark, is_unreadable, rank_of, ranks_in }
 import ./merges { Merge, MergeList }
-import ./plain_text
+import ./plain_text { is_at_line_start, is_one_line }
 import ./review
 import ./spelling
 
@@ -40,6 +40,37 @@ spec fn own_lines(lines: [[u8]]) -> [[u8]] {
   lines.filter(line => not is_only_ours(line)).map(line => own_part(line))
 }
 
+spec fn is_blank(text: [[u8]]) -> Bool {
+  every line in text {
+    every code in utf8_chars(line) { is_blank_char(code) }
+  }
+}
+
+// Whether the line can't be read or, once they all can, is above a merge that makes its part.
+spec fn is_faulty(text: [[u8]], at: Int, merges: [Merge]) -> Bool {
+  if any other in 0..text.size { is_unreadable(text, other, merges) } {
+    return is_unreadable(text, at, merges)
+  }
+
+  0 <= at < text.size
+    and not is_remark(text[at])
+    and review.is_at_fault(merges, ranks_in(text), ranks_in(text[..at]).size)
+}
+
+// Whether the line was given back as it was, with our comment after it if it's at fault.
+spec fn is_given_back(given: [u8], line: [u8], has_fault: Bool) -> Bool {
+  if has_fault { given.starts_with(line + "  " + marker) } else { given == line }
+}
+
+// Whether it's the user's text below one line of ours, with a comment on just the faulty lines.
+pub spec fn is_refusal_of(saved: Str, merges: [Merge], marked: [u8]) -> Bool {
+  text = own_lines(saved_lines(saved))
+  given = marked.line_list()
+  given.size == text.size + 1 and given[0].starts_with(marker) and every at, line in text {
+    is_given_back(given[at + 1], line, is_faulty(text, at, merges))
+  }
+}
+
 pub spec fn is_outcome_of(saved: Str, merges: [Merge], outcome: Outcome) -> Bool {
   order = ranks_in(saved_lines(saved))
   is_cascade(merges, order, outcome.fates)
@@ -62,11 +93,25 @@ pub fn judge(saved: Str, list: MergeList) -> Verdict {
     }
   }
 
+  // Only a blank text cancels, and any other is accepted unless one of its lines is at fault.
+  spec own = own_lines(saved_lines(saved))
+  claim (result is :canceled) == is_blank(own)
+  claim (result is :refused(_))
+    == (not is_blank(own) and any at in 0..own.size { is_faulty(own, at, list.merges) })
+  claim if result is :refused(marked) { is_refusal_of(saved, list.merges, marked) }
+
   text = without_refusals(lines_in(saved))
+  prove every line in text { is_one_line(line) }
   if text.all(line => line.is_blank()) { return :canceled }
 
   edited = listing.read_edit(text, list.merges) catch complaints {
     return :refused(with_refusals(text, complaints.lines))
+  }
+
+  prove every at in 0..text.size {
+    is_faulty(text, at, list.merges) == any position, line in edited.lines {
+      line == at and review.is_at_fault(list.merges, edited.order, position)
+    }
   }
 
   outcome = review.decide(list, edited.order) catch refused {
@@ -75,6 +120,8 @@ pub fn judge(saved: Str, list: MergeList) -> Verdict {
       reason: "it's above merge {line.maker}, which makes its part {spelling.readable(line.part)}",
     })
 
+    prove every at in 0..text.size { is_faulty(text, at, list.merges) == is_named(complaints, at) }
+    prove is_named(complaints, complaints[0].line)
     return :refused(with_refusals(text, complaints))
   }
 
@@ -107,7 +154,19 @@ fn without_refusals(lines: [Str]) -> List<Str> {
   cleaned
 }
 
+spec fn is_named(complaints: [Complaint], at: Int) -> Bool {
+  any complaint in complaints { complaint.line == at }
+}
+
 fn with_refusals(text: [Str], complaints: [Complaint]) -> Text {
+  proved require every line in text { is_one_line(line) }
+  proved require not complaints.is_empty()
+    and every complaint in complaints { is_one_line(complaint.reason) }
+  spec given = result.line_list()
+  claim given.size == text.size + 1
+    and given[0].starts_with(marker)
+    and every at, line in text { is_given_back(given[at + 1], line, is_named(complaints, at)) }
+
   reasons = Map.of(complaints, complaint => (complaint.line, complaint.reason))
   first = reasons.keys().min() else panic("a refusal has at least one complaint")
 
@@ -118,11 +177,21 @@ fn with_refusals(text: [Str], complaints: [Complaint]) -> Text {
     "{reasons.size} marked lines, starting at line {first + 2}"
   }
 
-  var marked = "{marker} of {place}. Mend the text, or quit to give up.\n"
+  banner = "{marker} of {place}. Mend the text, or quit to give up."
+  proof plain_text.line_is_added("", banner)
+  var marked = "{banner}\n"
   for index, line in text {
-    marked.add(line)
-    if reasons.get(index) is some(reason) { marked.add("  {marker} {reason}") }
-    marked.add("\n")
+    invariant is_at_line_start(marked)
+      and marked.line_list().size == index + 1
+      and marked.line_list()[0] == banner
+    invariant every at in 0..index {
+      is_given_back(marked.line_list()[at + 1], text[at], is_named(complaints, at))
+    }
+
+    comment = if reasons.get(index) is some(reason) { "  {marker} {reason}" } else { "" }
+    prove is_given_back(line + comment, line, is_named(complaints, index))
+    proof plain_text.line_is_added(marked, line + comment)
+    marked.add("{line}{comment}\n")
   }
 
   marked
