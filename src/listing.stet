@@ -1,38 +1,106 @@
 // The text that the user edits: how it's written, and how it's read back.
+
 import unicode
 import ./cascade { is_order }
 import ./merges { Merge }
-import ./plain_text { is_one_line }
+import ./plain_text { add_line, is_at_line_start, is_one_line, is_word }
 import ./spelling
 
-const instructions = """
-  # Delete a line to delete its merge. The merges that are built on it will go too.
-  # Move a line to reorder it, but keep it below the merges that make its parts.
-  # Leave each line's rank, parts and count as they are.
-  # Save and quit when you're done. To cancel, delete everything, even these comments.
-  # ␣ is a space, and \\xNN is a byte that can't be shown.
-  #
-  """
+// These line up with the columns of `row`.
+pub const headings = "# rank  left              right                 fired"
 
-pub const headings: [Text; 4] = ["# rank", "left", "right", "fired"]
+const instructions: [Text; 7] = [
+  "# Delete a line to delete its merge. The merges that are built on it will go too.",
+  "# Move a line to reorder it, but keep it below the merges that make its parts.",
+  "# Leave each line's rank, parts and count as they are.",
+  "# Save and quit when you're done. To cancel, delete everything, even these comments.",
+  "# ␣ is a space, and \\xNN is a byte that can't be shown.",
+  "#",
+  headings,
+]
+
+// This begins each comment about a refusal. No merge's own words can spell it, since a count is a
+// number.
+pub const marker = "# REFUSED because"
 
 // The words of a merge's line.
 pub fn fields(rank: Int, merge: Merge) -> [Text; 4] {
   claim result[1] == spelling.shown(merge.left) and result[2] == spelling.shown(merge.right)
+  claim every word in result { is_word(word) }
 
   ["{rank}", spelling.readable(merge.left), spelling.readable(merge.right), merge.count else "-"]
 }
 
 // The widths are fixed, so that one very long token doesn't widen every line.
 pub fn row(words: [Text; 4]) -> Text {
+  proved require every word in words { is_word(word) }
+  claim result.word_list() == words and is_clean(result)
+
   [rank, left, right, count] = words
-  "{rank.pad_start(6)}  {unicode.pad_end(left, 16)}  {unicode.pad_end(right, 16)}  {count.pad_start(9)}"
+  gaps = [
+    6 - rank.size,
+    2,
+    2 + max(16 - unicode.display_width(left), 0),
+    2 + max(16 - unicode.display_width(right), 0) + max(9 - count.size, 0),
+  ]
+
+  var line = ""
+  for column, word in words {
+    invariant line.word_list() == words[..column] and (line.is_empty() or is_clean(line))
+
+    gap = " ".repeat(gaps[column])
+    proof plain_text.word_is_added(line, gap, word)
+    prove not has_marker(line + gap + word)
+    line.add(gap)
+    line.add(word)
+  }
+
+  line
+}
+
+pub spec fn has_marker(line: [u8]) -> Bool {
+  any at in 0..line.size { appears_at(line, marker, at) }
+}
+
+// Whether the line is whole, and has nothing that's taken out of a saved text.
+pub spec fn is_clean(line: [u8]) -> Bool {
+  is_one_line(line) and not has_marker(line) and line.last() is some(last) and not last.is_space()
+}
+
+// Whether the lines are some comments, and then the line of each merge in order.
+pub spec fn is_listing_of(text: [[u8]], merges: [Merge]) -> Bool {
+  top = text.size - merges.size
+  top > 0
+    and (every line in text { is_clean(line) })
+    and (every at in 0..top { text[at][0] == '#' })
+    and every rank, merge in merges { shows(text[top + rank], rank, merge) }
 }
 
 pub fn render(merges: [Merge]) -> Text {
-  var text = "{instructions}\n{row(headings)}\n"
-  for rank, merge in merges { text.add("{row(fields(rank, merge))}\n") }
+  claim is_listing_of(result.line_list(), merges)
+
+  var text = ""
+  for index, line in instructions {
+    invariant is_at_line_start(text) and text.line_list() == instructions[..index]
+
+    add_line(edit text, line)
+  }
+
+  for rank, merge in merges {
+    invariant is_at_line_start(text) and is_listing_of(text.line_list(), merges[..rank])
+
+    line = row(fields(rank, merge))
+    proof listing_grows(text.line_list(), merges[..rank], line, merge)
+    prove merges[..rank + 1] == merges[..rank] + [merge]
+    add_line(edit text, line)
+  }
+
   text
+}
+
+proof fn listing_grows(text: [[u8]], merges: [Merge], line: [u8], merge: Merge) {
+  require is_listing_of(text, merges), is_clean(line), shows(line, merges.size, merge)
+  claim is_listing_of(text + [line], merges + [merge])
 }
 
 // Why a line is refused. `line` counts from 0, and `reason` follows the word "because".

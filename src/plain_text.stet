@@ -1,4 +1,4 @@
-// Facts about the words and the lines of a text, for the proofs of the formats.
+// The words and the lines of a text, and the facts about them that the formats' proofs need.
 
 pub spec fn is_all_space(text: [u8]) -> Bool {
   every byte in text { byte.is_space() }
@@ -46,7 +46,7 @@ pub spec fn is_one_line(text: [u8]) -> Bool {
 // Whether what's added to the text would begin a line.
 pub spec fn is_at_line_start(text: [u8]) -> Bool { text.size == 0 or text.last() == '\n' }
 
-pub proof fn line_is_added(text: [u8], line: [u8]) {
+proof fn line_is_added(text: [u8], line: [u8]) {
   require is_at_line_start(text), is_one_line(line)
   decreases text.size
   claim (text + line + "\n").line_list() == text.line_list() + [line]
@@ -60,4 +60,28 @@ pub proof fn line_is_added(text: [u8], line: [u8]) {
     prove whole[end + 1..] == text[end + 1..] + line + "\n"
     line_is_added(text[end + 1..], line)
   }
+}
+
+pub spec fn is_word(text: [u8]) -> Bool {
+  text.size > 0 and every byte in text { not byte.is_space() }
+}
+
+pub proof fn word_is_added(text: [u8], gap: [u8], word: [u8]) {
+  require is_all_space(gap), text.size == 0 or gap.size > 0, is_word(word)
+  claim (text + gap + word).word_list() == text.word_list() + [word]
+
+  spaces_have_no_words(gap)
+  prove word.word_start(0) == 0 and word.word_end(1) == word.size
+  prove word.word_list() == [word]
+  words_join(text, gap)
+  words_join(text + gap, word)
+}
+
+pub fn add_line(edit text: Text, line: Str) {
+  proved require is_at_line_start(text) and is_one_line(line)
+  claim is_at_line_start(text) and text.line_list() == (old text).line_list() + [line]
+
+  proof line_is_added(text, line)
+  text.add(line)
+  text.add("\n")
 }

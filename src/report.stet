@@ -13,7 +13,7 @@ fn first_makers(merges: [Merge], ranks: [Int]) -> Map<Token, Int> {
 
 fn section(title: Str, rows: [Text]) -> Text {
   if rows.is_empty() { return "" }
-  "\n{title}\n{listing.row(listing.headings)}\n{rows.join("\n")}\n"
+  "\n{title}\n{listing.headings}\n{rows.join("\n")}\n"
 }
 
 pub fn render(merges: [Merge], outcome: Outcome) -> Text {

@@ -59,7 +59,7 @@ pub spec fn is_at_fault(merges: [Merge], order: [Size], at: Int) -> Bool {
   any maker in 0..merges.size { is_above_part(merges, order, at, maker) }
 }
 
-spec fn is_unedited(order: [Size], size: Int) -> Bool {
+pub spec fn is_unedited(order: [Size], size: Int) -> Bool {
   order.size == size and every at, rank in order { rank == at }
 }
 

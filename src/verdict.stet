@@ -2,9 +2,11 @@
 part proofs/verdict
 
 import ./cascade { Outcome, is_cascade }
-import ./listing { Complaint, is_listed, is_remark, is_unreadable, rank_of, ranks_in }
+import ./listing {
+  Complaint, is_listed, is_listing_of, is_remark, is_unreadable, marker, rank_of, ranks_in,
+}
 import ./merges { Merge, MergeList }
-import ./plain_text { is_at_line_start, is_one_line }
+import ./plain_text { add_line, is_at_line_start, is_one_line }
 import ./review
 import ./spelling
 
@@ -12,9 +14,6 @@ pub type Verdict =
   | accepted(Outcome)
   | refused(Text)  // The user's text, with a comment on each line that's at fault.
   | canceled
-
-// This begins each of our comments. No merge's own words can spell it, since a count is a number.
-const marker = "# REFUSED because"
 
 const spaces = ascii_set(" \t\n\r\u{c}")
 
@@ -100,6 +99,12 @@ pub fn judge(saved: Str, list: MergeList) -> Verdict {
     == (not is_blank(own) and any at in 0..own.size { is_faulty(own, at, list.merges) })
   claim if result is :refused(marked) { is_refusal_of(saved, list.merges, marked) }
 
+  // The text that we write, saved as it is, gives the same list.
+  claim if is_listing_of(saved.line_list(), list.merges) {
+    result is :accepted(outcome) and outcome.survivors.merges == list.merges
+  }
+
+  proof if is_listing_of(saved.line_list(), list.merges) { listing_is_unedited(saved, list.merges) }
   text = without_refusals(lines_in(saved))
   prove every line in text { is_one_line(line) }
   if text.all(line => line.is_blank()) { return :canceled }
@@ -178,8 +183,8 @@ fn with_refusals(text: [Str], complaints: [Complaint]) -> Text {
   }
 
   banner = "{marker} of {place}. Mend the text, or quit to give up."
-  proof plain_text.line_is_added("", banner)
-  var marked = "{banner}\n"
+  var marked = ""
+  add_line(edit marked, banner)
   for index, line in text {
     invariant is_at_line_start(marked)
       and marked.line_list().size == index + 1
@@ -190,8 +195,7 @@ fn with_refusals(text: [Str], complaints: [Complaint]) -> Text {
 
     comment = if reasons.get(index) is some(reason) { "  {marker} {reason}" } else { "" }
     prove is_given_back(line + comment, line, is_named(complaints, index))
-    proof plain_text.line_is_added(marked, line + comment)
-    marked.add("{line}{comment}\n")
+    add_line(edit marked, "{line}{comment}")
   }
 
   marked
