@@ -8,6 +8,7 @@ import ./listing
 import ./merge_file { MergeFile }
 import ./merges { MergeList }
 import ./report
+import ./review { has_causes }
 import ./verdict
 
 // Opens a tokenizer's merge list in your editor, to prune and reorder it. Merges that were built on
@@ -78,6 +79,8 @@ fn edit_until_accepted(list: MergeList, edit text: Text) -> Outcome {
     every merge in result.survivors.merges { list.merges.has(merge) }
   }
 
+  claim if succeeds { has_causes(list.merges, result.fates) }
+
   loop {
     opened = copy text
     text = open_editor(opened)
@@ -95,9 +98,11 @@ fn edit_until_accepted(list: MergeList, edit text: Text) -> Outcome {
 }
 
 fn show_report(list: MergeList, outcome: Outcome) {
+  proved require has_causes(list.merges, outcome.fates)
   claim if succeeds { user.any_pager returned _ }
 
-  user.any_pager(add => add(report.render(list.merges, outcome))) catch e {
+  text = report.render(list.merges, outcome)
+  user.any_pager(add => add(text)) catch e {
     fail not_saved("the report couldn't be shown ({e}), so nothing was written")
   }
 }

@@ -33,3 +33,10 @@ test "the user is told when a deleted merge's token lives on" {
   expect report_for("a b, b c, ab c, a bc, abc d", [0, 1, 3, 4])[4..]
     == ["     2  ab                c                        98  merge 3 still makes abc"]
 }
+
+test "a reason names the first maker of a part that has lost both" {
+  expect report_for("a b, b c, ab c, a bc, abc abc", [1, 2, 4]).last_items(2) == [
+    "     2  ab                c                        98  built on ab from deleted merge 0",
+    "     4  abc               abc                      96  built on abc from removed merge 2",
+  ]
+}

@@ -1,6 +1,6 @@
 // Accepts or refuses an edit. The claims here say what that means for the user, in terms of the
 // list as it was trained, and not of how the cascade works.
-import ./cascade { Fate, Outcome, is_cascade, is_decided, is_order, is_supplied }
+import ./cascade { Fate, Outcome, is_cascade, is_decided, is_missing, is_order, is_supplied }
 import ./merges { Merge, MergeList, Token, is_made_before, is_well_built }
 import ./reordering { Misplaced, is_made_below, is_misplaced }
 
@@ -69,6 +69,19 @@ spec fn is_in_place(merges: [Merge], order: [Size], fates: [Fate]) -> Bool {
   }
 }
 
+// Whether the cascade only removed merges for parts of their own, each of which was made by an
+// earlier merge that has gone.
+pub spec fn has_causes(merges: [Merge], fates: [Fate]) -> Bool {
+  fates.size == merges.size and every rank, merge in merges {
+    if fates[rank] is :removed(missing) {
+      missing.size > 0 and every part in missing {
+        (part == merge.left or part == merge.right)
+          and any maker in 0..rank { merges[maker].token == part and fates[maker] != :kept }
+      }
+    }
+  }
+}
+
 pub fn decide(list: MergeList, order: [Size]) -> Outcome {
   proved require is_order(order, list.merges.size)
   claim if succeeds { is_cascade(list.merges, order, result.fates) }
@@ -83,6 +96,8 @@ pub fn decide(list: MergeList, order: [Size]) -> Outcome {
       fate == :kept or depends_on_deleted(list.merges, order, rank)
     }
   }
+
+  claim if succeeds { has_causes(list.merges, result.fates) }
 
   // Every merge that does depend on one goes, unless there's still a second way to build it.
   claim if succeeds {
@@ -170,6 +185,7 @@ pub fn decide(list: MergeList, order: [Size]) -> Outcome {
     all_dependents_go(list.merges, order, outcome.fates, rank)
   }
 
+  proof removals_have_causes(list.merges, order, outcome.fates)
   prove if is_unedited(order, list.merges.size) {
     order.filter(rank => outcome.fates[rank] == :kept) == order
   } by {
@@ -199,6 +215,30 @@ proof fn only_dependents_go(merges: [Merge], order: [Size], fates: [Fate], rank:
     prove not is_made_below(merges, order, at, part)
     prove maker < rank and fates[maker] != :kept
     only_dependents_go(merges, order, fates, maker)
+  }
+}
+
+proof fn removals_have_causes(merges: [Merge], order: [Size], fates: [Fate]) {
+  require is_well_built(merges), is_cascade(merges, order, fates), is_in_place(merges, order, fates)
+  claim has_causes(merges, fates)
+
+  prove every rank, merge in merges {
+    if fates[rank] is :removed(missing) {
+      missing.size > 0 and every part in missing {
+        (part == merge.left or part == merge.right)
+          and any maker in 0..rank { merges[maker].token == part and fates[maker] != :kept }
+      }
+    }
+  } by {
+    if fates[rank] is :removed(missing) and order.find_where(line => line == rank) is some(at) {
+      prove is_decided(merges, order, fates, at)
+      prove is_missing(fates[rank], merge.left) or is_missing(fates[rank], merge.right)
+      prove every part in missing {
+        is_missing(fates[rank], part)
+          and not is_made_below(merges, order, at, part)
+          and is_made_before(merges, rank, part)
+      }
+    }
   }
 }
 

@@ -73,6 +73,7 @@ pub spec fn is_refusal_of(saved: Str, merges: [Merge], marked: [u8]) -> Bool {
 pub spec fn is_outcome_of(saved: Str, merges: [Merge], outcome: Outcome) -> Bool {
   order = ranks_in(saved_lines(saved))
   is_cascade(merges, order, outcome.fates)
+    and review.has_causes(merges, outcome.fates)
     and outcome.survivors.merges
       == order.filter(rank => outcome.fates[rank] == :kept).map(rank => merges[rank])
 }
