@@ -4,12 +4,12 @@ import file_changes { Snapshot }
 import io
 import user
 import ./cascade { Outcome }
-import ./listing
-import ./merge_file { MergeFile }
+import ./listing { is_listing_of }
+import ./merge_file { MergeFile, is_file_of }
 import ./merges { MergeList }
-import ./report
+import ./report { is_report_of }
 import ./review { has_causes }
-import ./verdict
+import ./verdict { is_outcome_of, is_refusal_of }
 
 // Opens a tokenizer's merge list in your editor, to prune and reorder it. Merges that were built on
 // a deleted one are removed too.
@@ -29,8 +29,56 @@ claim before save_list(_, _, file) {
   any show_report(_, outcome) returned _ { outcome.survivors == file.list }
 }
 
+// The bytes that are written spell what's left of the list that was read, after the edit in the
+// last text that the user saved. A true report of that has been paged.
+claim before Snapshot.replace_if_unchanged(_, _, written) {
+  any parse_list(_, contents) returned file {
+    any show_report(_, outcome) returned _ {
+      is_file_of(contents, file.list.merges)
+        and is_file_of(written, outcome.survivors.merges)
+        and (last user.any_editor returned :saved(saved)
+          and is_outcome_of(saved, file.list.merges, outcome))
+        and any page(shown) returned _ { is_report_of(shown, file.list.merges, outcome.fates) }
+    }
+  }
+}
+
+// If that text is the one that the list was printed as, they're the bytes that were read.
+claim before Snapshot.replace_if_unchanged(_, _, written) {
+  any parse_list(_, contents) returned file {
+    last user.any_editor returned :saved(saved)
+      and if is_listing_of(saved.line_list(), file.list.merges) { written == contents }
+  }
+}
+
+// The editor first gets the list's text or a draft, and after that only the text that it last
+// saved, with comments on the lines that are refused.
+claim before user.any_editor(opened, _, _) {
+  any parse_list(_, _) returned file {
+    if user.any_editor called {
+      last user.any_editor returned :saved(saved) and is_refusal_of(saved, file.list.merges, opened)
+    } else {
+      is_listing_of(opened.line_list(), file.list.merges)
+        or any io.read_text(_, _) returned draft { opened == draft }
+    }
+  }
+}
+
+// One list is read, from the file that the command line names.
+claim before parse_list(_, contents) {
+  not parse_list called and any cli.read<Options>(_, _, _, _, _) returned options {
+    any io.read(path, _) returned held { path == options.list.path() and held == contents }
+  }
+}
+
 // Nothing else writes a file, apart from drafts and whatever the editor and the pager do.
-claim never uses files except [files.read, save_list, save_draft, user.any_editor, user.any_pager]
+claim never uses files except [
+  files.read,
+  Snapshot.replace_if_unchanged,
+  save_draft,
+  user.any_editor,
+  user.any_pager,
+]
 
 // Why a run ended without doing its job.
 data Stop {
@@ -97,14 +145,19 @@ fn edit_until_accepted(list: MergeList, edit text: Text) -> Outcome {
   }
 }
 
+fn page(text: Str) {
+  claim if succeeds { user.any_pager returned _ }
+
+  user.any_pager(add => add(text)) catch e {
+    fail not_saved("the report couldn't be shown ({e}), so nothing was written")
+  }
+}
+
 fn show_report(list: MergeList, outcome: Outcome) {
   proved require has_causes(list.merges, outcome.fates)
   claim if succeeds { user.any_pager returned _ }
 
-  text = report.render(list.merges, outcome)
-  user.any_pager(add => add(text)) catch e {
-    fail not_saved("the report couldn't be shown ({e}), so nothing was written")
-  }
+  page(report.render(list.merges, outcome))
 }
 
 // An edit can take an hour, so this won't replace what somebody else has written meanwhile.
