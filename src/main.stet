@@ -71,6 +71,24 @@ claim before parse_list(_, contents) {
   }
 }
 
+// The list goes to --out, or else back to its own file, and only if that file still holds what it
+// did when the list was read, or before.
+claim before Snapshot.replace_if_unchanged(seen, target, _) {
+  any cli.read<Options>(_, _, _, _, _) returned options {
+    not options.print
+      and if options.out is some(out) {
+        target == out.path() and any file_changes.snapshot(path, _) returned taken {
+          path == target and taken.bytes == seen.bytes
+        }
+      } else {
+        target == options.list.path()
+          and any parse_list(_, contents) returned _ { seen.bytes == contents }
+      }
+  }
+}
+
+claim before file_changes.snapshot(_, _) { not io.read called }
+
 // Nothing else writes a file, apart from drafts and whatever the editor and the pager do.
 claim never uses files except [
   files.read,
@@ -197,6 +215,14 @@ fn review(file: MergeFile, first_text: Str, target: Path, seen: Snapshot) {
 }
 
 fn run(options: Options) {
+  // --out may name the list itself. If this came after the list was read, a change between the two
+  // would be overwritten.
+  seen_out: Snapshot? = if options.out is some(out) and not options.print {
+    file_changes.snapshot(out.path()) catch e { fail cannot_start(e.unquoted()) }
+  } else {
+    none
+  }
+
   path = options.list.path()
   contents = io.read(path) catch e { fail cannot_start(e.unquoted()) }
   file = parse_list(path, contents)
@@ -208,8 +234,7 @@ fn run(options: Options) {
 
   if options.print {
     io.with_stdout(add => add(text)) catch e { fail not_saved("the output is incomplete: {e}") }
-  } else if options.out is some(out) {
-    seen = file_changes.snapshot(out.path()) catch e { fail cannot_start(e.unquoted()) }
+  } else if options.out is some(out) and seen_out is some(seen) {
     review(file, text, out.path(), seen)
   } else {
     review(file, text, path, Snapshot { bytes: contents })

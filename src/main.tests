@@ -1,5 +1,6 @@
 // These tests run the real main on a simulated machine.
 import io
+import sim
 import tasks
 import server/scenarios {
   CommandResult, check_all_or_nothing, main_host, read_file, run_command, start_command, write_file,
@@ -24,8 +25,12 @@ fn fake_editor() -> u8 {
     if step.starts_with("again:") != is_reopened { continue }
     match step.trim_prefix("again:").cut(':') {
       ("type", some(name)) => io.save(path, io.read("./{name}"))
+      ("drop", some(count)) => {
+        io.save(path, opened.lines().filter(line => not line.ends_with(" {count}")).join("\n"))
+      }
       ("think", _) => _ = tasks.sleep(10s)
       ("fail", _) => return 1
+      ("close", _) => io.save("closed", "")
       ("quit", _) => {}
       else => panic("no such step")
     }
@@ -65,6 +70,14 @@ test "--print shows the text to edit" with scenarios {
     printed = run_command("merges.txt --print")
     expect printed.exit_code == 0
     expect printed.stdout.ends_with("\n     5  ␣                 <p>                      40\n")
+  })
+}
+
+test "--print changes nothing, even with --out" with scenarios {
+  with_tool(() => {
+    expect run_command("EDITOR=type:pruned merges.txt --print -o " + each("new", "temp")).exit_code
+      == 0
+    expect read_file("merges.txt") == sample and read_file("new") is none
   })
 }
 
@@ -161,10 +174,37 @@ test "of two reviews at once, the later one doesn't overwrite the earlier" with 
   })
 }
 
+test "another program's change is kept, at any point before the editor closes" with scenarios {
+  options = each("", "-o merges.txt")
+  operation = each(1..=40)
+  changed = sample + "x y 1\n"
+  with_tool(() => {
+    (_, was_changed) = sim.pause_at_file_operation(
+      operation,
+      1m,
+      () => run_command("EDITOR=close merges.txt {options}"),
+      _ => {
+        is_in_time = read_file("closed") is none
+        if is_in_time { write_file("merges.txt", changed) }
+        is_in_time
+      },
+    )
+
+    if operation == 1 { expect was_changed == true }
+    if operation == 40 { expect was_changed != true }  // So no operation was left out.
+    expect read_file("merges.txt") == if was_changed == true { changed } else { sample }
+  })
+}
+
 test "whatever fails, the list is the old one or the new one" with scenarios {
   with_tool(() => check_all_or_nothing("EDITOR=type:pruned merges.txt -o new", reads: [
     "new --print",
   ]))
+}
+
+test "whatever fails, a list that's replaced in place is the old one or the new one"
+    with scenarios {
+  with_tool(() => check_all_or_nothing("EDITOR=drop:60 merges.txt", reads: ["merges.txt --print"]))
 }
 
 fn draft_named_in(message: Str) -> Str? { message.cut_text("--resume ").1?.trim() }
