@@ -147,7 +147,12 @@ fn edit_until_accepted(list: MergeList, edit text: Text) -> Outcome {
 
   claim if succeeds { has_causes(list.merges, result.fates) }
 
+  // It never ends without having given the editor the text of its last refusal.
+  claim not (last verdict.judge returned :refused(marked) and not open_editor(marked) called)
+
   loop {
+    invariant not (last verdict.judge returned :refused(marked) and marked != text)
+
     opened = copy text
     text = open_editor(opened)
     match verdict.judge(text, list) {

@@ -64,12 +64,26 @@ spec fn is_caption(line: [u8]) -> Bool {
   line == "" or line == deleted_title or line == removed_title or line == listing.headings
 }
 
+spec fn has_true_counts(summary: [u8], fates: [Fate]) -> Bool {
+  summary.contains(
+    ": ".bytes
+      + decimal_with_commas(fates.count(fate => fate == :deleted))
+      + " deleted, "
+      + decimal_with_commas(fates.count(fate => fate is :removed(_)))
+      + " removed by the cascade, "
+      + decimal_with_commas(fates.count(fate => fate == :kept))
+      + " kept"
+  )
+}
+
 // Whether it explains every merge that goes, and has nothing else below its summary but captions.
 pub spec fn is_report_of(report: [u8], merges: [Merge], fates: [Fate]) -> Bool {
   lines = report.line_list()
-  (every rank, fate in fates {
-    fate == :kept or any line in lines { explains(line, merges, fates, rank) }
-  })
+  lines.size > 0
+    and has_true_counts(lines[0], fates)
+    and (every rank, fate in fates {
+      fate == :kept or any line in lines { explains(line, merges, fates, rank) }
+    })
     and every at in 1..lines.size {
       is_caption(lines[at])
         or any rank in 0..merges.size { explains(lines[at], merges, fates, rank) }
@@ -166,6 +180,10 @@ pub fn render(merges: [Merge], outcome: Outcome) -> Text {
       is_one_line(line) and any done in 0..rank { explains(line, merges, fates, done) }
     }
 
+    invariant kept.size == fates[..rank].count(fate => fate == :kept)
+    invariant deleted.size == fates[..rank].count(fate => fate == :deleted)
+    invariant removed.size == fates[..rank].count(fate => fate is :removed(_))
+
     row = listing.row(listing.fields(rank, merge))
     match fates[rank] {
       :kept => kept.push(rank)
@@ -188,9 +206,12 @@ pub fn render(merges: [Merge], outcome: Outcome) -> Text {
 
   is_reordered = outcome.survivors.merges != kept.map(rank => merges[rank])
   order = if is_reordered { "a new order" } else { "the same order" }
-  summary = "{merges.size.with_noun("merge", "merges")}: {deleted.size.with_commas()} deleted, "
+  total = merges.size.with_noun("merge", "merges")
+  counts = ": {deleted.size.with_commas()} deleted, "
     + "{removed.size.with_commas()} removed by the cascade, "
-    + "{kept.size.with_commas()} kept in {order}."
+    + "{kept.size.with_commas()} kept"
+  summary = "{total}{counts} in {order}."
+  prove appears_at(summary, counts, total.size)
 
   var report = ""
   add_line(edit report, summary)
