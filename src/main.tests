@@ -46,11 +46,12 @@ fn fake_shell(_name: Str) -> u8 {
 }
 
 fn with_tool(scene: fn()) {
-  files: [(Str, [u8]); 4] = [
+  files: [(Str, [u8]); 5] = [
     ("merges.txt", sample),
     ("pruned", pruned),
     ("misordered", misordered),
     ("empty", ""),
+    ("blank", " \n\n"),
   ]
   scenarios.run(
     main,
@@ -236,7 +237,7 @@ test "the text is kept when the list can't be written" with scenarios {
 }
 
 test "no draft is left when there's no work to lose" with scenarios {
-  editor = each("fail", "type:empty", "type:pruned")
+  editor = each("fail", "type:empty", "type:blank", "type:pruned")
   with_tool(() => {
     expect draft_named_in(run_command("EDITOR={editor} merges.txt").stderr) is none
     expect main_host().run_function(() => io.list_names("temp")) == ["keep"]

@@ -35,6 +35,7 @@ test "a bad line is refused by its number" {
   expect failure_of("#version: 0.2\na b " + each("-1", "1.5", "x"))
     == "2: {Problem.bad_count.message}"
   expect failure_of("▁ t 1\n") == "1: {Problem.bad_letter.message}"
+  expect failure_of("\u{feff}a\n") == "1: {Problem.wrong_fields.message}"
   expect failure_of([0xff, ' ', 'a']) == "1: {Problem.not_utf8.message}"
   expect failure_of("#version: 0.2\na b 1\nĠt h 1\nĠ t 1\n")
     == "3: no earlier merge makes the part ␣t"

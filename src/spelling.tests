@@ -22,6 +22,7 @@ test "a token reads as its text, with escapes for what can't be seen" {
   expect readable("\r\n\t\\") == `\r\n\t\\`
   expect readable([0xe6, 0x97]) == `\xe6\x97`
   expect readable("\u{1b}\u{a0}\u{202e}") == `\x1b\xc2\xa0\xe2\x80\xae`
+  expect readable("\u{fffd}\u{3164}") == `\xef\xbf\xbd\xe3\x85\xa4`
   expect readable("␣") == `\xe2\x90\xa3`
 }
 

@@ -59,3 +59,16 @@ test "a text that's saved with carriage returns for line endings keeps its merge
   text = "# rank left right fired\r0 a b 100  # REFUSED because of this\r2 c d 98 # mine\r1 ab c 99"
   expect survivors_of(text + each("", "\r", "\n")) == ["ab", "cd", "abc"]
 }
+
+test "the top comment points to the first of several misplaced lines" {
+  :refused(text) = judge("# mine\n1 ab c 99\n\n2 ab d 98\n0 a b 100", list_of("a b, ab c, ab d"))
+    else panic("the text wasn't refused")
+  expect text.lines() == [
+    "# REFUSED because of 2 marked lines, starting at line 3. Mend the text, or quit to give up.",
+    "# mine",
+    "1 ab c 99  # REFUSED because it's above merge 0, which makes its part ab",
+    "",
+    "2 ab d 98  # REFUSED because it's above merge 0, which makes its part ab",
+    "0 a b 100",
+  ]
+}
