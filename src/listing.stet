@@ -23,6 +23,17 @@ const instructions: [Text; 7] = [
 // number.
 pub const marker = "# REFUSED because"
 
+// The build works this out, which is far quicker than a proof about each letter.
+const are_instructions_clean: Bool = instructions.all(line => is_clean_comment(line))
+
+fn is_clean_comment(line: Str) -> Bool {
+  claim if result { is_clean(line) and line.bytes[0] == '#' }
+
+  line.starts_with("#")
+    and not (line.has('\n') or line.has('\r') or line.bytes.contains(marker))
+    and not line.bytes[line.size - 1].is_space()
+}
+
 // The words of a merge's line.
 pub fn fields(rank: Int, merge: Merge) -> [Text; 4] {
   claim result[1] == spelling.shown(merge.left) and result[2] == spelling.shown(merge.right)
@@ -86,6 +97,9 @@ pub fn render(merges: [Merge]) -> Text {
     add_line(edit text, line)
   }
 
+  prove are_instructions_clean
+  prove every line in instructions { is_clean_comment(line) }
+  prove is_listing_of(text.line_list(), [])
   for rank, merge in merges {
     invariant is_at_line_start(text) and is_listing_of(text.line_list(), merges[..rank])
 

@@ -155,12 +155,9 @@ pub fn parse(input: [u8]) -> MergeFile {
       }
     }
 
-    invariant found.is_empty() == (at == header.size)
     invariant at == input.size or every merge in found { is_ended(merge.source) }
 
     end = end_of_line(input, at)
-    prove not input[at..][content_end - 1 - at].is_space()
-    prove lines_of(input[at..]) == [input[at..end]] + lines_of(input[end..])
     prove lines[found.size] == input[at..end]
     merge = parse_line(input[at..end]) catch problem {
       fail InvalidFile { line_number: first_line_number + found.size, message: problem.message }

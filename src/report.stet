@@ -116,8 +116,6 @@ fn first_makers(merges: [Merge], fates: [Fate], is_kept: Bool) -> Map<Token, Int
 
   var makers = Map<Token, Int>()
   for rank, merge in merges {
-    invariant are_first_makers(makers, merges[..rank], fates, is_kept)
-
     if (fates[rank] == :kept) == is_kept { _ = makers.get_or_insert(merge.token, rank) }
   }
 

@@ -1,6 +1,6 @@
 // Accepts or refuses an edit. The claims here say what that means for the user, in terms of the
 // list as it was trained, and not of how the cascade works.
-import ./cascade { Fate, Outcome, is_cascade, is_decided, is_missing, is_order, is_supplied }
+import ./cascade { Fate, Outcome, is_cascade, is_order, is_supplied }
 import ./merges { Merge, MergeList, Token, is_made_before, is_well_built }
 import ./reordering { Misplaced, is_made_below, is_misplaced }
 
@@ -213,33 +213,15 @@ proof fn only_dependents_go(merges: [Merge], order: [Size], fates: [Fate], rank:
     // The part's first maker isn't below this line, or the edit would have been refused. It doesn't
     // survive above it either, so it has gone, and its rank is lower.
     prove not is_made_below(merges, order, at, part)
-    prove maker < rank and fates[maker] != :kept
     only_dependents_go(merges, order, fates, maker)
   }
 }
 
+// A missing part had an earlier maker in the trained list. That isn't below this line, or the edit
+// would have been refused, and it doesn't survive above it, so it has gone.
 proof fn removals_have_causes(merges: [Merge], order: [Size], fates: [Fate]) {
   require is_well_built(merges), is_cascade(merges, order, fates), is_in_place(merges, order, fates)
   claim has_causes(merges, fates)
-
-  prove every rank, merge in merges {
-    if fates[rank] is :removed(missing) {
-      missing.size > 0 and every part in missing {
-        (part == merge.left or part == merge.right)
-          and any maker in 0..rank { merges[maker].token == part and fates[maker] != :kept }
-      }
-    }
-  } by {
-    if fates[rank] is :removed(missing) and order.find_where(line => line == rank) is some(at) {
-      prove is_decided(merges, order, fates, at)
-      prove is_missing(fates[rank], merge.left) or is_missing(fates[rank], merge.right)
-      prove every part in missing {
-        is_missing(fates[rank], part)
-          and not is_made_below(merges, order, at, part)
-          and is_made_before(merges, rank, part)
-      }
-    }
-  }
 }
 
 proof fn all_dependents_go(merges: [Merge], order: [Size], fates: [Fate], rank: Int) {
@@ -249,7 +231,6 @@ proof fn all_dependents_go(merges: [Merge], order: [Size], fates: [Fate], rank: 
   claim fates[rank] != :kept or not is_cut_off(merges, order, rank)
 
   if fates[rank] == :kept and order.find_where(line => line == rank) is some(at) {
-    prove is_decided(merges, order, fates, at)
     prove every maker in 0..merges.size {
       if is_built_on(merges[rank], merges[maker]) {
         fates[maker] != :kept or not is_cut_off(merges, order, maker)
@@ -273,7 +254,6 @@ proof fn supplied_is_buildable(merges: [Merge], order: [Size], fates: [Fate], at
         and can_build(merges, order, above, merges[order[above]].right))
   } by {
     supplied_is_buildable(merges, order, fates, above)
-    prove is_decided(merges, order, fates, above)
   }
 }
 

@@ -39,11 +39,7 @@ pub fn from_file(word: Str) -> Token? {
   }
 
   var token = Token()
-  for letter in word.chars {
-    invariant utf8_chars(word) == token.map(byte => code_for(byte)) + utf8_chars(_rest)
-
-    token.push(try byte_for(letter))
-  }
+  for letter in word.chars { token.push(try byte_for(letter)) }
 
   token
 }

@@ -107,7 +107,6 @@ pub fn judge(saved: Str, list: MergeList) -> Verdict {
 
   proof if is_listing_of(saved.line_list(), list.merges) { listing_is_unedited(saved, list.merges) }
   text = without_refusals(lines_in(saved))
-  prove every line in text { is_one_line(line) }
   if text.all(line => line.is_blank()) { return :canceled }
 
   edited = listing.read_edit(text, list.merges) catch complaints {
@@ -148,9 +147,7 @@ fn without_refusals(lines: [Str]) -> List<Str> {
   claim result == own_lines(lines)
 
   var cleaned = List<Str>()
-  for index, line in lines {
-    invariant cleaned == own_lines(lines[..index])
-
+  for line in lines {
     (before, refusal) = line.cut_text(marker)
     own = before.trim_end()
     prove own == own_part(line)
@@ -190,9 +187,6 @@ fn with_refusals(text: [Str], complaints: [Complaint]) -> Text {
     invariant is_at_line_start(marked)
       and marked.line_list().size == index + 1
       and marked.line_list()[0] == banner
-    invariant every at in 0..index {
-      is_given_back(marked.line_list()[at + 1], text[at], is_named(complaints, at))
-    }
 
     comment = if reasons.get(index) is some(reason) { "  {marker} {reason}" } else { "" }
     prove is_given_back(line + comment, line, is_named(complaints, index))

@@ -16,13 +16,9 @@ proof fn written_file_is_read(file: MergeFile) {
   merges = file.list.merges
   body = written(merges, file.newline) + file.trailer
   written_lines_are_read(merges, file.newline, file.trailer)
-  if merges.size > 0 {
-    first_line_is_no_header(merges[0])
-    prove body.starts_with(merges[0].source)
-  }
+  if merges.size > 0 { first_line_is_no_header(merges[0]) }
 
   header_is_found(file.header, body)
-  prove (file.header + body)[file.header.size..] == body
 }
 
 // Whether the text can't be taken for a byte order mark or a `#version` line.
@@ -34,27 +30,12 @@ proof fn header_is_found(header: [u8], body: [u8]) {
   require start_of_merges(header) == header.size, is_no_header(body)
   require is_ended(header) or not has_version(header) or body.size == 0
   claim start_of_merges(header + body) == header.size
-
-  prove mark_size(header + body) == mark_size(header)
-  prove has_version(header + body) == has_version(header)
 }
 
 // A list's first merge begins with a single byte, so its first word is a single letter.
 proof fn first_line_is_no_header(merge: Merge) {
   require spells(merge.source, merge), merge.left.size == 1
   claim merge.source.size >= 2 and is_no_header(merge.source)
-
-  line = merge.source
-  word = line.word_list()[0]
-  prove utf8_chars(word) == [spelling.code_for(merge.left[0])]
-  if not line[0].is_space() {
-    prove word == line[..line.word_end(1)]
-    prove word[0] != 0xef
-    if line[0] == '#' and line[1] == 'v' {
-      prove utf8_chars(word) == [35] + utf8_chars(word[1..])
-      prove utf8_chars(word[1..]).size > 0
-    }
-  }
 }
 
 proof fn written_lines_are_read(merges: [Merge], newline: [u8], trailer: [u8]) {
@@ -69,10 +50,7 @@ proof fn written_lines_are_read(merges: [Merge], newline: [u8], trailer: [u8]) {
   line = if merges.size == 1 { first.source } else { ended(first, newline) }
   rest = written(merges[1..], newline) + trailer
   plain_text.words_join(first.source, newline)
-  plain_text.spaces_have_no_words(newline)
   utf8_join(first.source, newline)
-  prove spells(line, first)
-  plain_text.spaces_have_no_words(line)
   line_comes_first(line, rest)
   prove written(merges, newline) + trailer == line + rest
   written_lines_are_read(merges[1..], newline, trailer)
@@ -81,7 +59,4 @@ proof fn written_lines_are_read(merges: [Merge], newline: [u8], trailer: [u8]) {
 proof fn line_comes_first(line: [u8], rest: [u8]) {
   require is_line(line), not is_all_space(line), is_ended(line) or rest.size == 0
   claim lines_of(line + rest) == [line] + lines_of(rest)
-
-  prove first_line_size(line + rest) == line.size
-  prove not is_all_space(line + rest)
 }

@@ -12,7 +12,6 @@ proof fn own_lines_keep_ranks(lines: [[u8]], merges: [Merge]) {
   prove own_lines(lines)
     == own_lines(above) + (if is_only_ours(last) { [] } else { [own_part(last)] })
   own_lines_keep_ranks(above, merges)
-  if is_only_ours(last) { plain_text.spaces_have_no_words(own_part(last)) }
   own_part_keeps_rank(last, merges)
 }
 
@@ -51,9 +50,7 @@ proof fn listing_is_unedited(saved: Str, merges: [Merge]) {
   clean_lines_are_kept(saved.lines())
   prove text == lines
   prove utf8_chars(text[0])[0] == '#'
-  prove every at in 0..top { is_remark(text[at]) and rank_of(text[at]) is none } by {
-    prove text[at].word_start(0) == 0
-  }
+  prove every at in 0..top { is_remark(text[at]) and rank_of(text[at]) is none }
 
   prove every rank in 0..merges.size { rank_of(text[top + rank]) == rank } by {
     number_reads_back(rank, 0)
