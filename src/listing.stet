@@ -99,13 +99,11 @@ pub fn render(merges: [Merge]) -> Text {
 
   prove are_instructions_clean
   prove every line in instructions { is_clean_comment(line) }
-  prove is_listing_of(text.line_list(), [])
   for rank, merge in merges {
     invariant is_at_line_start(text) and is_listing_of(text.line_list(), merges[..rank])
 
     line = row(fields(rank, merge))
     proof listing_grows(text.line_list(), merges[..rank], line, merge)
-    prove merges[..rank + 1] == merges[..rank] + [merge]
     add_line(edit text, line)
   }
 

@@ -143,7 +143,6 @@ pub fn parse(input: [u8]) -> MergeFile {
   first_line_number = if header.has('\n') { 2 } else { 1 }
   content_end = input.trim_end().size
   spec lines = lines_of(input[header.size..])
-  proof header_stands_alone(input)
   var found = List<Merge>(), at = header.size
   while at < content_end {
     invariant at <= input.size and header + joined(found) == input[..at]

@@ -1,12 +1,6 @@
 // Why a file that's written is read back as the same list.
 part of merge_file
 
-proof fn header_stands_alone(input: [u8]) {
-  spec header = input[..start_of_merges(input)]
-  claim start_of_merges(header) == header.size
-  claim is_ended(header) or not has_version(header) or header == input
-}
-
 proof fn written_file_is_read(file: MergeFile) {
   claim is_file_of(
     file.header + written(file.list.merges, file.newline) + file.trailer,
