@@ -42,6 +42,11 @@ fn fake_editor() -> u8 {
 // The editor and the pager are both run by a shell.
 fn fake_shell(_name: Str) -> u8 {
   if Env.args().any(arg => arg.contains("broken-pager")) { return 127 }
+  if Env.args().any(arg => arg.contains("slow-pager")) {
+    _ = tasks.sleep(10s)
+    return 0
+  }
+
   fake_editor() catch e { io.report(1, "editor: {e}") }
 }
 
@@ -240,6 +245,23 @@ test "no draft is left when there's no work to lose" with scenarios {
   editor = each("fail", "type:empty", "type:blank", "type:pruned")
   with_tool(() => {
     expect draft_named_in(run_command("EDITOR={editor} merges.txt").stderr) is none
-    expect main_host().run_function(() => io.list_names("temp")) == ["keep"]
+    expect temp_files() == []
+  })
+}
+
+fn temp_files() -> List<Text> {
+  main_host().run_function(() => io.list_names("temp")).filter(name => name != "keep")
+}
+
+test "an edit outlasts a run that's stopped while its report is open" with scenarios {
+  with_tool(() => {
+    running = start_command("EDITOR=type:pruned PAGER=slow-pager merges.txt", has_terminal: true)
+    scenarios.wait(1s)
+    running.signal(each(:hup, :term, :kill))
+    scenarios.wait(1m)
+    expect read_file("merges.txt") == sample
+    expect temp_files().size == 1
+    expect run_command("EDITOR=quit merges.txt --resume temp/{temp_files()[0]}").exit_code == 0
+    expect read_file("merges.txt") == pruned_list
   })
 }
