@@ -64,6 +64,10 @@ claim before user.any_editor(opened, _, _) {
   }
 }
 
+// A run can be stopped at any time, so nothing is done with a saved text until it has been put in a
+// draft.
+claim before verdict.judge(saved, _) { save_draft(text: saved) called }
+
 // One list is read, from the file that the command line names.
 claim before parse_list(_, contents) {
   not parse_list called and any cli.read<Options>(_, _, _, _, _) returned options {
