@@ -31,7 +31,9 @@
 - Lines that can't be read are refused first, and the order is checked once they're mended.
 - Leaving a refused text as it is ends the run, and writes nothing.
 - If the editor or the pager fails, nothing is written.
-- Drafts are kept in the temporary folder, and are never removed by this program. A draft is for the list that it came
-  from: any merge that it doesn't mention counts as deleted.
+- Each time the editor closes, its text is copied to a draft in the temporary folder. A run removes its own draft once
+  the list is written, or if there's no work in it. It never removes the one that `--resume` names.
+- If the draft can't be written, the review goes on without it.
+- A draft is for the list that it came from: any merge that it doesn't mention counts as deleted.
 - Each surviving line keeps its spacing and its line ending. A last line with no ending gets one if it moves up.
 - Blank lines are allowed only at the end of the list's file.

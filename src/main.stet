@@ -1,4 +1,5 @@
 import cli
+import codec
 import exec
 import file_changes { Snapshot }
 import io
@@ -65,8 +66,9 @@ claim before user.any_editor(opened, _, _) {
 }
 
 // A run can be stopped at any time, so nothing is done with a saved text until it has been put in a
-// draft.
+// draft, and that stays until the list has been written.
 claim before verdict.judge(saved, _) { save_draft(text: saved) called }
+claim before Snapshot.replace_if_unchanged(_, _, _) { not remove_draft called }
 
 // One list is read, from the file that the command line names.
 claim before parse_list(_, contents) {
@@ -98,6 +100,7 @@ claim never uses files except [
   files.read,
   Snapshot.replace_if_unchanged,
   save_draft,
+  remove_draft,
   user.any_editor,
   user.any_pager,
 ]
@@ -107,6 +110,13 @@ data Stop {
   exit_code: u8,
   message: Text,
   draft: Path? = none,  // The file that holds the user's unsaved work.
+}
+
+// The user's latest text, which is copied to a draft whenever it changes.
+data Work {
+  text: Text,
+  draft: Path,
+  draft_error: io.Error? = none,  // Why the draft doesn't have this text.
 }
 
 fn cannot_start(message: Str) -> Stop { Stop { exit_code: 2, message } }
@@ -143,8 +153,7 @@ fn open_editor(text: Str) -> Text {
   }
 }
 
-// Leaves the user's latest work in `text`, even if it fails.
-fn edit_until_accepted(list: MergeList, edit text: Text) -> Outcome {
+fn edit_until_accepted(list: MergeList, edit work: Work) -> Outcome {
   claim if succeeds {
     every merge in result.survivors.merges { list.merges.has(merge) }
   }
@@ -155,18 +164,23 @@ fn edit_until_accepted(list: MergeList, edit text: Text) -> Outcome {
   claim not (last verdict.judge returned :refused(marked) and not open_editor(marked) called)
 
   loop {
-    invariant not (last verdict.judge returned :refused(marked) and marked != text)
+    invariant not (last verdict.judge returned :refused(marked) and marked != work.text)
+    invariant if user.any_editor called {
+      last user.any_editor returned :saved(saved) and is_refusal_of(saved, list.merges, work.text)
+    } else {
+      work.text == (old work).text
+    }
 
-    opened = copy text
-    text = open_editor(opened)
-    match verdict.judge(text, list) {
+    opened = copy work.text
+    work.keep(open_editor(opened))
+    match verdict.judge(work.text, list) {
       :accepted(outcome) => return outcome
       :canceled => fail not_saved("the text is empty, so nothing was written")
-      :refused(marked) => text = marked
+      :refused(marked) => work.keep(marked)
     }
 
     // Without this, an editor that returns at once would be opened forever.
-    if text == opened {
+    if work.text == opened {
       fail not_saved("the text is still refused, so nothing was written")
     }
   }
@@ -194,32 +208,43 @@ fn save_list(path: Path, seen: Snapshot, file: MergeFile) {
   }
 }
 
-fn save_draft(text: Str) -> Path {
-  folder = io.temp_folder()
-  (name, draft) = file_changes.create_temp(folder)
-  draft.add(text)
-  "{folder}/{name}"
+// A run that's killed can't say where its draft is, so the name has to be easy to find.
+fn new_draft_path() -> Path {
+  "{io.temp_folder()}/merge-review-{codec.hex(Random.bytes(8))}.txt"
 }
 
-fn with_draft(stop: Stop, text: Str) -> Stop {
-  draft = save_draft(text) catch e {
-    return Stop { ..stop, message: "{stop.message}. Your text couldn't be kept: {e.unquoted()}" }
-  }
+fn save_draft(draft: Path, text: Str) { io.save_private(draft, text) }
 
-  Stop { ..stop, draft }
+// A draft that can't be removed does no harm.
+fn remove_draft(draft: Path) {
+  io.remove(draft, durable: false) catch _ {}
+}
+
+// The review goes on without a draft, since the list itself may still be saved.
+fn Work.keep(edit self, take text: Text) {
+  @text = text
+  @draft_error = none
+  save_draft(@draft, @text) catch e { @draft_error = e }
+}
+
+fn with_draft(stop: Stop, work: Work) -> Stop {
+  e = work.draft_error else return Stop { ..stop, draft: work.draft }
+  Stop { ..stop, message: "{stop.message}. Your text couldn't be kept: {e.unquoted()}" }
 }
 
 fn review(file: MergeFile, first_text: Str, target: Path, seen: Snapshot) {
-  var text: Text = first_text
+  var work = Work { text: first_text, draft: new_draft_path() }
   {
-    outcome = edit_until_accepted(file.list, edit text)
+    outcome = edit_until_accepted(file.list, edit work)
     show_report(file.list, outcome)
     save_list(target, seen, file.with_list(outcome.survivors))
+    remove_draft(work.draft)
     count = outcome.survivors.merges.size.with_noun("merge", "merges")
     io.print_error("Wrote {count} to {target.display()}.")
   } catch stop {
-    has_unsaved_work = stop.draft is none and text != first_text and not text.is_blank()
-    fail if has_unsaved_work { with_draft(stop, text) } else { stop }
+    has_unsaved_work = work.text != first_text and not work.text.is_blank()
+    if not has_unsaved_work { remove_draft(work.draft) }
+    fail if has_unsaved_work and stop.draft is none { with_draft(stop, work) } else { stop }
   }
 }
 

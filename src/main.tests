@@ -265,3 +265,17 @@ test "an edit outlasts a run that's stopped while its report is open" with scena
     expect read_file("merges.txt") == pruned_list
   })
 }
+
+test "a disk that's too full for the draft doesn't stop the review, and no draft is named"
+    with scenarios {
+  room = each(pruned_list.size, 0)
+  with_tool(() => {
+    running = start_command("EDITOR=type:pruned,think merges.txt")
+    scenarios.wait(1s)
+    main_host().edit_disk(disk => { disk.max_file_size = room })
+    expect running.wait_for_exit(1m) == if room == 0 { 1 } else { 0 }
+    expect read_file("merges.txt") == if room == 0 { sample } else { pruned_list }
+    expect running.stderr().contains("Your text couldn't be kept") == (room == 0)
+    expect draft_named_in(running.stderr()) is none and temp_files() == []
+  })
+}
