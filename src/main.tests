@@ -279,3 +279,13 @@ test "a disk that's too full for the draft doesn't stop the review, and no draft
     expect draft_named_in(running.stderr()) is none and temp_files() == []
   })
 }
+
+test "a draft can be resumed even if the editor saved a comment that isn't UTF-8" with scenarios {
+  with_tool(() => {
+    write_file("latin1", concat([pruned, "# caf", [0xe9], "\n"]))
+    ended = run_command("EDITOR=type:latin1,fail merges.txt")
+    draft = draft_named_in(ended.stderr) else panic("no draft was named")
+    expect run_command("EDITOR=quit merges.txt --resume {draft}").exit_code == 0
+    expect read_file("merges.txt") == pruned_list
+  })
+}
