@@ -60,7 +60,7 @@ claim before user.any_editor(opened, _, _) {
       last user.any_editor returned :saved(saved) and is_refusal_of(saved, file.list.merges, opened)
     } else {
       is_listing_of(opened.line_list(), file.list.merges)
-        or any io.read_text(_, _) returned draft { opened == draft }
+        or any read_draft(_) returned draft { opened == draft }
     }
   }
 }
@@ -213,6 +213,9 @@ fn new_draft_path() -> Path {
   "{io.temp_folder()}/merge-review-{codec.hex(Random.bytes(8))}.txt"
 }
 
+// An editor may have written it, so its bytes are taken as those of a saved text are.
+fn read_draft(draft: Path) -> Text { io.read(draft).utf8_lossy() }
+
 fn save_draft(draft: Path, text: Str) { io.save_private(draft, text) }
 
 // A draft that can't be removed does no harm.
@@ -261,7 +264,7 @@ fn run(options: Options) {
   contents = io.read(path) catch e { fail cannot_start(e.unquoted()) }
   file = parse_list(path, contents)
   text = if options.resume is some(draft) {
-    io.read_text(draft.path()) catch e { fail cannot_start(e.unquoted()) }
+    read_draft(draft.path()) catch e { fail cannot_start(e.unquoted()) }
   } else {
     listing.render(file.list.merges)
   }
