@@ -289,3 +289,17 @@ test "a draft can be resumed even if the editor saved a comment that isn't UTF-8
     expect read_file("merges.txt") == pruned_list
   })
 }
+
+test "resuming a draft doesn't delete merges that the list has gained since" with scenarios {
+  grown = sample + "x y 1\n"
+  with_tool(() => {
+    running = start_command("EDITOR=drop:60,think merges.txt")
+    scenarios.wait(1s)
+    write_file("merges.txt", grown)
+    expect running.wait_for_exit(1m) == 1
+    draft = draft_named_in(running.stderr()) else panic("no draft was named")
+    ended = run_command("EDITOR=quit merges.txt --resume {draft}")
+    expect read_file("merges.txt") == grown
+    expect ended.exit_code == 2
+  })
+}
