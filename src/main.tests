@@ -303,3 +303,47 @@ test "resuming a draft doesn't delete merges that the list has gained since" wit
     expect ended.exit_code == 2
   })
 }
+
+// The ways to be left with a text to resume. "type" loses the listing's comments, and "drop"
+// doesn't.
+type DraftSource = printed | editor_failed | editor_killed | pager_failed | pager_killed
+
+fn leave_draft(source: DraftSource, step: Str) -> Text {
+  if source is :printed {
+    write_file("temp/printed", run_command("merges.txt --print").stdout.replace("     3  <", "#"))
+  } else {
+    settings = match source {
+      :editor_failed => "EDITOR={step},fail"
+      :editor_killed => "EDITOR={step},think"
+      :pager_failed => "EDITOR={step} PAGER=broken-pager"
+      else => "EDITOR={step} PAGER=slow-pager"
+    }
+
+    running = start_command("{settings} merges.txt", has_terminal: true)
+    scenarios.wait(1s)
+    if running.exit_code() is none { running.signal(:kill) }
+    scenarios.wait(1m)
+  }
+
+  [name] = temp_files().filter(name => read_file("temp/{name}") != "") else panic("one draft")
+  "temp/{name}"
+}
+
+test "any draft is resumed on the list that it came from, and never on another" with scenarios {
+  source = each(DraftSource.all)
+  (step, expected) =
+    each(("type:pruned", pruned_list), ("drop:60", "#version: 0.2\nĠ t 90\nh e 80\nĠt he 70\n"))
+
+  // These two are never handed back to the program, so they rely on the listing's comments.
+  if source is :printed | :editor_killed and step != "drop:60" { return }
+
+  now = each(sample, sample + "x y 1\n", sample.replace("< p 60", "< p 61"), pruned_list, "")
+  with_tool(() => {
+    draft = leave_draft(source, step)
+    write_file("merges.txt", now)
+    ended = run_command("EDITOR=quit merges.txt --resume {draft}")
+    expect read_file("merges.txt") == if now == sample { expected } else { now }
+    expect ended.exit_code == if now == sample { 0 } else { 2 }
+    expect read_file(draft) is not none
+  })
+}
