@@ -34,6 +34,8 @@
 - Each time the editor closes, its text is copied to a draft in the temporary folder. A run removes its own draft once
   the list is written, or if there's no work in it. It never removes the one that `--resume` names.
 - If the draft can't be written, the review goes on without it.
-- A draft is for the list that it came from: any merge that it doesn't mention counts as deleted.
+- The text's first comment has a checksum of the list's file, and a draft gets that comment back if it was deleted.
+  `--resume` refuses a draft whose checksum is of other bytes. A text with no checksum is taken to be for this list, so
+  any merge that it doesn't mention counts as deleted.
 - Each surviving line keeps its spacing and its line ending. A last line with no ending gets one if it moves up.
 - Blank lines are allowed only at the end of the list's file.

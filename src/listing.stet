@@ -87,12 +87,14 @@ pub spec fn is_listing_of(text: [[u8]], merges: [Merge]) -> Bool {
     and every rank, merge in merges { shows(text[top + rank], rank, merge) }
 }
 
-pub fn render(merges: [Merge]) -> Text {
+pub fn render(stamp: Str, merges: [Merge]) -> Text {
+  require is_clean_comment(stamp)
   claim is_listing_of(result.line_list(), merges)
 
   var text = ""
+  add_line(edit text, stamp)
   for index, line in instructions {
-    invariant is_at_line_start(text) and text.line_list() == instructions[..index]
+    invariant is_at_line_start(text) and text.line_list() == [stamp] + instructions[..index]
 
     add_line(edit text, line)
   }

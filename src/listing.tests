@@ -1,8 +1,11 @@
 import ./samples { merges_of }
 
 test "each merge has a line with its rank, its parts and its count" {
-  text =
-    render([Merge(" ", "t", "1234", ""), Merge("#", "\n", none, ""), Merge("日本", "x", "0", "")])
+  text = render("#", [
+    Merge(" ", "t", "1234", ""),
+    Merge("#", "\n", none, ""),
+    Merge("日本", "x", "0", ""),
+  ])
   expect text.lines().last_items(4) == [
     "# rank  left              right                 fired",
     "     0  ␣                 t                      1234",
@@ -19,7 +22,7 @@ test "the unedited text reads back as every merge in order" (
     Merge(concat([[byte], text]), concat([bytes, "{letter}"]), digits, "")
   })
 
-  expect read_edit(render(found).lines(), found).order.map(rank => Int(rank))
+  expect read_edit(render("#", found).lines(), found).order.map(rank => Int(rank))
     == List.filled_by(found.size, rank => rank)
 }
 

@@ -10,6 +10,7 @@ import ./merge_file { MergeFile, is_file_of }
 import ./merges { MergeList }
 import ./report { is_report_of }
 import ./review { has_causes }
+import ./stamp
 import ./verdict { is_outcome_of, is_refusal_of }
 
 // Opens a tokenizer's merge list in your editor, to prune and reorder it. Merges that were built on
@@ -115,6 +116,7 @@ data Stop {
 // The user's latest text, which is copied to a draft whenever it changes.
 data Work {
   text: Text,
+  list_stamp: Text,
   draft: Path,
   draft_error: io.Error? = none,  // Why the draft doesn't have this text.
 }
@@ -216,7 +218,21 @@ fn new_draft_path() -> Path {
 // An editor may have written it, so its bytes are taken as those of a saved text are.
 fn read_draft(draft: Path) -> Text { io.read(draft).utf8_lossy() }
 
-fn save_draft(draft: Path, text: Str) { io.save_private(draft, text) }
+fn save_draft(draft: Path, text: Str, list_stamp: Str) {
+  io.save_private(draft, stamp.added(text, list_stamp))
+}
+
+fn resumed_text(draft: Path, list_stamp: Str) -> Text {
+  text = read_draft(draft) catch e { fail cannot_start(e.unquoted()) }
+  if stamp.is_for_another_list(text, list_stamp) {
+    fail cannot_start(
+      "{draft.display()} is for another list, or the list has changed since. To use it anyway, and "
+        + "delete every merge that it doesn't have, take out its line \"{stamp.opening}…\""
+    )
+  }
+
+  text
+}
 
 // A draft that can't be removed does no harm.
 fn remove_draft(draft: Path) {
@@ -227,7 +243,7 @@ fn remove_draft(draft: Path) {
 fn Work.keep(edit self, take text: Text) {
   @text = text
   @draft_error = none
-  save_draft(@draft, @text) catch e { @draft_error = e }
+  save_draft(@draft, @text, @list_stamp) catch e { @draft_error = e }
 }
 
 fn with_draft(stop: Stop, work: Work) -> Stop {
@@ -235,8 +251,8 @@ fn with_draft(stop: Stop, work: Work) -> Stop {
   Stop { ..stop, message: "{stop.message}. Your text couldn't be kept: {e.unquoted()}" }
 }
 
-fn review(file: MergeFile, first_text: Str, target: Path, seen: Snapshot) {
-  var work = Work { text: first_text, draft: new_draft_path() }
+fn review(file: MergeFile, list_stamp: Str, first_text: Str, target: Path, seen: Snapshot) {
+  var work = Work { text: first_text, list_stamp, draft: new_draft_path() }
   {
     outcome = edit_until_accepted(file.list, edit work)
     show_report(file.list, outcome)
@@ -245,6 +261,12 @@ fn review(file: MergeFile, first_text: Str, target: Path, seen: Snapshot) {
     count = outcome.survivors.merges.size.with_noun("merge", "merges")
     io.print_error("Wrote {count} to {target.display()}.")
   } catch stop {
+    // The editor's own draft may have lost its stamp. If that can't be put back, it's still the
+    // work.
+    if stop.draft is some(left) {
+      save_draft(left, read_draft(left), list_stamp) catch _ {}
+    }
+
     has_unsaved_work = work.text != first_text and not work.text.is_blank()
     if not has_unsaved_work { remove_draft(work.draft) }
     fail if has_unsaved_work and stop.draft is none { with_draft(stop, work) } else { stop }
@@ -263,18 +285,19 @@ fn run(options: Options) {
   path = options.list.path()
   contents = io.read(path) catch e { fail cannot_start(e.unquoted()) }
   file = parse_list(path, contents)
+  list_stamp = stamp.of(contents)
   text = if options.resume is some(draft) {
-    read_draft(draft.path()) catch e { fail cannot_start(e.unquoted()) }
+    resumed_text(draft.path(), list_stamp)
   } else {
-    listing.render(file.list.merges)
+    listing.render(list_stamp, file.list.merges)
   }
 
   if options.print {
     io.with_stdout(add => add(text)) catch e { fail not_saved("the output is incomplete: {e}") }
   } else if options.out is some(out) and seen_out is some(seen) {
-    review(file, text, out.path(), seen)
+    review(file, list_stamp, text, out.path(), seen)
   } else {
-    review(file, text, path, Snapshot { bytes: contents })
+    review(file, list_stamp, text, path, Snapshot { bytes: contents })
   }
 }
 

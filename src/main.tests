@@ -164,7 +164,7 @@ test "nothing is written if the report can't be shown" with scenarios {
     expect ended.exit_code == 1
     expect ended.stderr.starts_with("merge-review: the report couldn't be shown")
     expect read_file("merges.txt") == sample
-    expect read_file(draft_named_in(ended.stderr) else "") == pruned
+    expect read_file(draft_named_in(ended.stderr) else "") == as_draft(pruned)
   })
 }
 
@@ -213,6 +213,9 @@ test "whatever fails, a list that's replaced in place is the old one or the new 
   with_tool(() => check_all_or_nothing("EDITOR=drop:60 merges.txt", reads: ["merges.txt --print"]))
 }
 
+// The texts that these tests type have no comments, so a draft gets the list's stamp back.
+fn as_draft(text: Str) -> Text { "{text}{stamp.of(sample)}\n" }
+
 fn draft_named_in(message: Str) -> Str? { message.cut_text("--resume ").1?.trim() }
 
 test "unfinished work is kept, and can be resumed" with scenarios {
@@ -229,7 +232,8 @@ test "a refused text is kept with its comments when the user gives up" with scen
   editor = each("type:misordered", "type:misordered,again:fail")
   with_tool(() => {
     ended = run_command("EDITOR={editor} merges.txt")
-    expect read_file(draft_named_in(ended.stderr) else "") == read_file("reopened")
+    expect read_file(draft_named_in(ended.stderr) else "")
+      == as_draft(read_file("reopened") else "")
   })
 }
 
@@ -237,7 +241,7 @@ test "the text is kept when the list can't be written" with scenarios {
   with_tool(() => {
     ended = run_command("EDITOR=type:pruned merges.txt -o absent/new")
     expect ended.exit_code == 1
-    expect read_file(draft_named_in(ended.stderr) else "") == pruned
+    expect read_file(draft_named_in(ended.stderr) else "") == as_draft(pruned)
   })
 }
 
@@ -300,7 +304,11 @@ test "resuming a draft doesn't delete merges that the list has gained since" wit
     draft = draft_named_in(running.stderr()) else panic("no draft was named")
     ended = run_command("EDITOR=quit merges.txt --resume {draft}")
     expect read_file("merges.txt") == grown
-    expect ended.exit_code == 2
+    expect ended.exit_code == 2 and ended.stderr.contains("the list has changed since")
+
+    // As the message says, it can be used anyway without its stamp.
+    write_file("anyway", (read_file(draft) else "").replace(stamp.of(sample), ""))
+    expect run_command("EDITOR=quit merges.txt --resume anyway").exit_code == 0
   })
 }
 
