@@ -51,6 +51,21 @@ printf '#version: 0.2\nc d 7\n' | cmp - merges.txt
 expect_exit 1 env EDITOR=no-such-editor "$PROGRAM" merges.txt
 expect_text err 'exit code 127'
 
+# The new list can't go to a pipe or a device, and that's said before the editor opens.
+mkfifo pipe
+for place in pipe /dev/null; do
+  expect_exit 2 timeout 10 env EDITOR='touch opened' "$PROGRAM" merges.txt --out "$place"
+  expect_text err "$place isn't a regular file"
+  expect_exit 2 timeout 10 env EDITOR='touch opened' "$PROGRAM" "$place"
+  expect_text err "$place isn't a regular file"
+done
+[ ! -e opened ]
+
+# A list can still be read from a pipe.
+cat original | expect_exit 0 env EDITOR=true "$PROGRAM" /dev/stdin --out piped
+cmp original piped
+cat original | expect_exit 0 "$PROGRAM" /dev/stdin --print
+
 expect_exit 2 "$PROGRAM" missing
 expect_text err 'no such file or folder'
 
