@@ -96,6 +96,14 @@ claim before Snapshot.replace_if_unchanged(seen, target, _) {
 
 claim before file_changes.snapshot(_, _) { not io.read called }
 
+// Reading a pipe or a terminal can wait forever, and neither can be replaced.
+spec fn is_file_or_missing(target: Path) -> Bool {
+  any io.stat(path) returned found { path == target and (found is none or found?.kind == :file) }
+}
+
+claim before file_changes.snapshot(target, _) { is_file_or_missing(target) }
+claim before review(target: target) { is_file_or_missing(target) }
+
 // Nothing else writes a file, apart from drafts and whatever the editor and the pager do.
 claim never uses files except [
   files.read,
