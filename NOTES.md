@@ -21,6 +21,7 @@
 
 ## Other rules that a user would notice
 - A list that already breaks rule 1 is refused with its line number, before the editor opens.
+- The new list can only go to a regular file, or a link to one. A pipe or a device is refused before the editor opens.
 - Ranks count from 0. A line is known by its rank, and can't be repeated. Merges can't be added.
 - Commenting a line out with `#` deletes it. A comment may also follow a line's count. Comments aren't saved.
 - A line of the edited text may end with LF, CR LF or a lone CR.

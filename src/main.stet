@@ -281,7 +281,16 @@ fn review(file: MergeFile, list_stamp: Str, first_text: Str, target: Path, seen:
   }
 }
 
+fn check_target(target: Path) {
+  found = io.stat(target) catch e { fail cannot_start(e.unquoted()) }
+  if found is some(stat) and stat.kind != :file {
+    fail cannot_start("{target.display()} isn't a regular file, so the new list can't go there")
+  }
+}
+
 fn run(options: Options) {
+  if not options.print { check_target((options.out else options.list).path()) }
+
   // --out may name the list itself. If this came after the list was read, a change between the two
   // would be overwritten.
   seen_out: Snapshot? = if options.out is some(out) and not options.print {
