@@ -30,6 +30,14 @@ expect_text out '     1  ab                c                         8'
 expect_exit 0 env EDITOR=true "$PROGRAM" merges.txt --out same
 cmp original same
 
+# A new file is as readable as any other of the user's, and an old one keeps its mode.
+(umask 027 && expect_exit 0 env EDITOR=true "$PROGRAM" merges.txt --out fresh)
+ls -l fresh > listed
+expect_text listed '-rw-r-----'
+(umask 022 && expect_exit 0 env EDITOR=true "$PROGRAM" merges.txt --out fresh)
+ls -l fresh > listed
+expect_text listed '-rw-r-----'
+
 # This editor turns the lines upside down, and deletes the refused one when the text comes back.
 cat > editor <<'END'
 if grep -q REFUSED "$1"; then cp "$1" reopened; grep -v REFUSED "$1"; else sort -rn "$1"; fi > next
