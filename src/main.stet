@@ -213,7 +213,7 @@ fn show_report(list: MergeList, outcome: Outcome) {
 
 // An edit can take an hour, so this won't replace what somebody else has written meanwhile.
 fn save_list(path: Path, seen: Snapshot, file: MergeFile) {
-  seen.replace_if_unchanged(path, file.bytes()) catch e {
+  seen.replace_if_unchanged(path, file.bytes(), mode: 0o666) catch e {
     fail not_saved("couldn't write the new list: {e.unquoted()}")
   }
 }
