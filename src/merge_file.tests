@@ -55,3 +55,8 @@ test "a pruned or reordered list is written with its header and its own lines" {
     == "\u{feff}#version: 0.2\r\nĠ t\n# v  3\r\n#v e\t01\r\n\r\n".bytes
   expect file.with_list(MergeList.checked([])).bytes() == "\u{feff}#version: 0.2\r\n\r\n".bytes
 }
+
+test "merges aren't taken for part of the header when a lone CR ends it" {
+  input = each("", "\u{feff}") + "#version: 0.2\ra b 9" + each("", "\rab c 8\r", "\nc d 7\n")
+  expect failure_of(input) == "1: the line ends with a lone CR, and not with LF or CR LF"
+}
