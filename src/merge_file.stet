@@ -14,7 +14,7 @@ pub type MergeFile {
   // What to end the last line with, if it has no ending and is moved up.
   pub readonly newline: List<u8>,
 }
-  claim start_of_merges(@header) == @header.size
+  claim start_of_merges(@header) == @header.size and not hides_line(@header)
   claim is_all_space(@trailer) and (@newline == "\n".bytes or @newline == "\r\n".bytes)
   claim every merge in @list.merges { is_line(merge.source) and spells(merge.source, merge) }
   // A line can only lack its ending if it was the last thing in the file.
@@ -54,6 +54,11 @@ spec fn start_of_merges(input: [u8]) -> Int {
   if has_version(input) { first_line_size(input) } else { mark_size(input) }
 }
 
+// Whether it has something after a CR, which an editor would show as another line.
+spec fn hides_line(header: [u8]) -> Bool {
+  any at, byte in header { byte == '\r' and not is_all_space(header[at..]) }
+}
+
 // The lines with their endings, apart from any blank ones at the end.
 spec fn lines_of(text: [u8]) -> [[u8]] {
   decreases text.size
@@ -68,7 +73,8 @@ spec fn spell_each(lines: [[u8]], merges: [Merge]) -> Bool {
 
 // Whether the file lists these merges, in this order, and no others.
 pub spec fn is_file_of(input: [u8], merges: [Merge]) -> Bool {
-  spell_each(lines_of(input[start_of_merges(input)..]), merges)
+  start = start_of_merges(input)
+  not hides_line(input[..start]) and spell_each(lines_of(input[start..]), merges)
 }
 
 // Whether the line has this merge's two parts and its count, and nothing else.
