@@ -24,7 +24,8 @@
 - The new list can only go to a regular file, or a link to one. A pipe or a device is refused before the editor opens.
 - Ranks count from 0. A line is known by its rank, and can't be repeated. Merges can't be added.
 - Commenting a line out with `#` deletes it. A comment may also follow a line's count. Comments aren't saved.
-- A line of the edited text may end with LF, CR LF or a lone CR.
+- A line of the edited text may end with LF, CR LF or a lone CR. In the list's file, a lone CR doesn't end a line, and
+  a `#version` line that runs on past one is refused.
 - A text that has only comments left saves an empty list. One with nothing at all cancels.
 - A merge above one of its parts is refused even if the cascade would have removed it.
 - An edit that only deletes is never refused. If a token's only other maker always came later, the merges in between

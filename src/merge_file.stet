@@ -25,6 +25,7 @@ pub type MergeFile {
 
 pub table Problem | message: Str {
   not_utf8        | "the line isn't UTF-8"
+  lone_cr         | "the line ends with a lone CR, and not with LF or CR LF"
   wrong_fields    | "expected two parts and a count, with spaces between them"
   bad_count       | "the count isn't a whole number of 0 or more"
   bad_letter      | "a part has a character that isn't in the byte-level alphabet"
@@ -146,6 +147,10 @@ pub fn parse(input: [u8]) -> MergeFile {
   }
 
   header = input[..header_size(input)]
+  if header.trim_end().has('\r') {
+    fail InvalidFile { line_number: 1, message: Problem.lone_cr.message }
+  }
+
   first_line_number = if header.has('\n') { 2 } else { 1 }
   content_end = input.trim_end().size
   spec lines = lines_of(input[header.size..])
