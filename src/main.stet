@@ -104,6 +104,16 @@ spec fn is_file_or_missing(target: Path) -> Bool {
 claim before file_changes.snapshot(target, _) { is_file_or_missing(target) }
 claim before review(target: target) { is_file_or_missing(target) }
 
+// A run only writes or removes its own draft, or stamps the one that its editor left.
+claim before remove_draft(draft) {
+  any new_draft_path() returned own { own == draft }
+}
+
+claim before save_draft(draft, _, _) {
+  (any new_draft_path() returned own { own == draft })
+    or (last user.any_editor returned :draft_left(left, _) and left == draft)
+}
+
 // Nothing else writes a file, apart from drafts and whatever the editor and the pager do.
 claim never uses files except [
   files.read,
@@ -147,7 +157,7 @@ fn editor_failure(status: exec.ExitStatus) -> Text {
   }
 }
 
-fn open_editor(text: Str) -> Text {
+fn open_editor(text: Str, list_stamp: Str) -> Text {
   edited = user.any_editor(text, io.temp_folder(), ".txt") catch e {
     fail not_saved("couldn't pass the text to or from the editor: {e.unquoted()}")
   }
@@ -156,9 +166,10 @@ fn open_editor(text: Str) -> Text {
     :saved(saved) => saved
     :no_editor => fail cannot_start("set VISUAL or EDITOR to your editor's command, such as nano")
     :failed(status) => fail not_saved("{editor_failure(status)}, so nothing was written")
-    :draft_left(draft, status) => fail Stop {
-      ..not_saved("{editor_failure(status)}, so nothing was written"),
-      draft,
+    :draft_left(draft, status) => {
+      // The user may have deleted its stamp. The draft is worth naming even if this fails.
+      save_draft(draft, read_draft(draft), list_stamp) catch _ {}
+      fail Stop { ..not_saved("{editor_failure(status)}, so nothing was written"), draft }
     }
   }
 }
@@ -182,7 +193,7 @@ fn edit_until_accepted(list: MergeList, edit work: Work) -> Outcome {
     }
 
     opened = copy work.text
-    work.keep(open_editor(opened))
+    work.keep(open_editor(opened, work.list_stamp))
     match verdict.judge(work.text, list) {
       :accepted(outcome) => return outcome
       :canceled => fail not_saved("the text is empty, so nothing was written")
@@ -269,12 +280,6 @@ fn review(file: MergeFile, list_stamp: Str, first_text: Str, target: Path, seen:
     count = outcome.survivors.merges.size.with_noun("merge", "merges")
     io.print_error("Wrote {count} to {target.display()}.")
   } catch stop {
-    // The editor's own draft may have lost its stamp. If that can't be put back, it's still the
-    // work.
-    if stop.draft is some(left) {
-      save_draft(left, read_draft(left), list_stamp) catch _ {}
-    }
-
     has_unsaved_work = work.text != first_text and not work.text.is_blank()
     if not has_unsaved_work { remove_draft(work.draft) }
     fail if has_unsaved_work and stop.draft is none { with_draft(stop, work) } else { stop }
