@@ -7,8 +7,16 @@
   as long as a surviving merge above it still makes it. The other reading would remove merges that still work.
 - **Does "prints the list" mean on the terminal too?** It's taken to mean the text that the editor opens, since
   thousands of lines would only scroll past. `--print` sends that text to standard output.
-- **Where does the new list go?** It replaces the input, unless `--out` names another file. The spec asks for no
-  confirmation after the report, so there is none.
+- **Should there be a way back after the report?** The new list replaces the input, unless `--out` names another file.
+  The spec asks for no confirmation or backup, so there is none. Someone who sees that a cascade took half of the list
+  can't stop it with Ctrl-C in `less`, and deleting every line but the comments empties the list. A question after the
+  report, or a copy of the old list, would prevent that loss.
+- **Is it enough to check for other writers just before the write?** Rule 7 can be broken by a program that writes to
+  the list between that check and the rename. Only a lock that the other program also takes would prevent it.
+- **Should a list in which only some merges have a count be refused?** It's accepted, so a file that was cut short in
+  its last line can pass for a whole one.
+- **Should tokens that look alike be told apart?** A Latin and a Cyrillic `a`, or the two ways to write `é`, are shown
+  as they are, so the wrong one could be deleted. Escaping them would make other scripts hard to read.
 
 ## Rules that must always hold
 1. Every merge in the list that I save has parts that are single bytes, or are made by a merge above it.
