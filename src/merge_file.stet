@@ -156,6 +156,7 @@ pub fn parse(input: [u8]) -> MergeFile {
   spec lines = lines_of(input[header.size..])
   var found = List<Merge>(), at = header.size
   while at < content_end {
+    // Every byte so far is in the header or in a line that was kept, so it can be written back.
     invariant at <= input.size and header + joined(found) == input[..at]
     invariant every merge in found { is_line(merge.source) and spells(merge.source, merge) }
     invariant lines == found.map(merge => merge.source) + lines_of(input[at..])
