@@ -41,7 +41,7 @@
   leaves the draft, but doesn't name it.
 - `e` reopens the last text, with each deleted merge as `#` and then its line as first printed. That goes directly below
   the line of the rank before it. Rank 0 goes directly above the first merge's line, or at the end if there's none.
-- Those lines may be live or commented out. If a merge has several, its live one counts, or else its first.
+- Those lines may be live or commented out. If the rank before has several, its live one counts, or else its first.
 - A merge gets no second comment if its whole line is there behind one `#`, with any spacing or comment after it.
 - The reopened text keeps the user's lines, with their spaces and endings. Comments from an earlier refusal are taken out.
 - A restored line is judged like any other, so after a reordering it may have to be moved.

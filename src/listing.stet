@@ -124,7 +124,7 @@ pub data Complaints { lines: List<Complaint> }
 // The merges that are left in the text, from top to bottom, and the line that each is on.
 pub data Edit { order: List<Size>, lines: List<Size> }
 
-data BadLine { reason: Text }
+pub data BadLine { reason: Text }
 
 // Whether the line is blank or a comment.
 pub spec fn is_remark(line: [u8]) -> Bool {
@@ -190,7 +190,7 @@ pub spec fn is_edit_of(text: [[u8]], edited: Edit) -> Bool {
 
 // Returns none for a comment or a blank line. The other words have to match the rank, or
 // renumbering the lines would quietly keep the wrong merges.
-fn rank_on(line: Str, merges: [Merge]) -> Size? {
+pub fn rank_on(line: Str, merges: [Merge]) -> Size? {
   claim succeeds == (is_remark(line) or is_listed(line, merges))
   claim if succeeds { (result is none) == is_remark(line) }
   claim if succeeds and result is some(rank) { rank < merges.size and rank_of(line) == rank }
