@@ -8,6 +8,8 @@ import ./cascade { Outcome }
 import ./listing { is_listing_of }
 import ./merge_file { MergeFile, is_file_of }
 import ./merges { MergeList }
+import ./question
+import ./reopening
 import ./report { is_report_of }
 import ./review { has_causes }
 import ./stamp
@@ -20,6 +22,7 @@ data Options {
   out: cli.File?,     // write the new list to FILE, and leave LIST as it is
   resume: cli.File?,  // start from the text in FILE, which an unfinished run left
   print: Bool,        // print the text to edit, and change nothing
+  yes: Bool,          // write the new list after the report, without asking
 }
 
 Options is cli.Cli {
@@ -128,7 +131,8 @@ claim never uses files except [
 data Stop {
   exit_code: u8,
   message: Text,
-  draft: Path? = none,  // The file that holds the user's unsaved work.
+  draft: Path? = none,        // The file that holds the user's unsaved work.
+  is_declined: Bool = false,  // The user said no to an edit, which may be one that was resumed.
 }
 
 // The user's latest text, which is copied to a draft whenever it changes.
@@ -222,6 +226,23 @@ fn show_report(list: MergeList, outcome: Outcome) {
   page(report.render(list.merges, outcome))
 }
 
+fn edit_until_confirmed(list: MergeList, target: Path, may_ask: Bool, edit work: Work) -> Outcome {
+  loop {
+    outcome = edit_until_accepted(list, edit work)
+    show_report(list, outcome)
+    if not may_ask or outcome.survivors.merges == list.merges { return outcome }
+
+    match question.ask(outcome.survivors.merges.size, target) {
+      :yes => return outcome
+      :edit_again => work.keep(reopening.with_deleted_merges(work.text, list.merges))
+      :no => fail Stop {
+        ..not_saved("you didn't say yes, so nothing was written"),
+        is_declined: true,
+      }
+    }
+  }
+}
+
 // An edit can take an hour, so this won't replace what somebody else has written meanwhile.
 fn save_list(path: Path, seen: Snapshot, file: MergeFile) {
   seen.replace_if_unchanged(path, file.bytes(), mode: 0o666) catch e {
@@ -270,17 +291,23 @@ fn with_draft(stop: Stop, work: Work) -> Stop {
   Stop { ..stop, message: "{stop.message}. Your text couldn't be kept: {e.unquoted()}" }
 }
 
-fn review(file: MergeFile, list_stamp: Str, first_text: Str, target: Path, seen: Snapshot) {
+fn review(
+  file: MergeFile,
+  list_stamp: Str,
+  first_text: Str,
+  target: Path,
+  seen: Snapshot,
+  may_ask: Bool,
+) {
   var work = Work { text: first_text, list_stamp, draft: new_draft_path() }
   {
-    outcome = edit_until_accepted(file.list, edit work)
-    show_report(file.list, outcome)
+    outcome = edit_until_confirmed(file.list, target, may_ask, edit work)
     save_list(target, seen, file.with_list(outcome.survivors))
     remove_draft(work.draft)
     count = outcome.survivors.merges.size.with_noun("merge", "merges")
     io.print_error("Wrote {count} to {target.display()}.")
   } catch stop {
-    has_unsaved_work = work.text != first_text and not work.text.is_blank()
+    has_unsaved_work = stop.is_declined or (work.text != first_text and not work.text.is_blank())
     if not has_unsaved_work { remove_draft(work.draft) }
     fail if has_unsaved_work and stop.draft is none { with_draft(stop, work) } else { stop }
   }
@@ -314,12 +341,13 @@ fn run(options: Options) {
     listing.render(list_stamp, file.list.merges)
   }
 
+  may_ask = not options.yes and question.can_ask()
   if options.print {
     io.with_stdout(add => add(text)) catch e { fail not_saved("the output is incomplete: {e}") }
   } else if options.out is some(out) and seen_out is some(seen) {
-    review(file, list_stamp, text, out.path(), seen)
+    review(file, list_stamp, text, out.path(), seen, may_ask)
   } else {
-    review(file, list_stamp, text, path, Snapshot { bytes: contents })
+    review(file, list_stamp, text, path, Snapshot { bytes: contents }, may_ask)
   }
 }
 

@@ -3,7 +3,8 @@ import io
 import sim
 import tasks
 import server/scenarios {
-  CommandResult, check_all_or_nothing, main_host, read_file, run_command, start_command, write_file,
+  CommandResult, HostProcess, check_all_or_nothing, main_host, read_file, run_command,
+  start_command, write_file,
 }
 
 const sample = "#version: 0.2\nĠ t 90\nh e 80\nĠt he 70\n< p 60\n<p > 50\nĠ <p> 40\n"
@@ -28,6 +29,7 @@ fn fake_editor() -> u8 {
       ("drop", some(count)) => {
         io.save(path, opened.lines().filter(line => not line.ends_with(" {count}")).join("\n"))
       }
+      ("copy", some(name)) => io.save("./{name}", opened)
       ("think", _) => _ = tasks.sleep(10s)
       ("fail", _) => return 1
       ("close", _) => io.save("closed", "")
@@ -42,6 +44,11 @@ fn fake_editor() -> u8 {
 // The editor and the pager are both run by a shell.
 fn fake_shell(_name: Str) -> u8 {
   if Env.args().any(arg => arg.contains("broken-pager")) { return 127 }
+  if Env.args().any(arg => arg.contains("saving-pager")) {
+    io.save("paged", io.read_stdin()) catch e { return io.report(1, "pager: {e}") }
+    return 0
+  }
+
   if Env.args().any(arg => arg.contains("slow-pager")) {
     _ = tasks.sleep(10s)
     return 0
@@ -353,5 +360,150 @@ test "any draft is resumed on the list that it came from, and never on another" 
     expect read_file("merges.txt") == if now == sample { expected } else { now }
     expect ended.exit_code == if now == sample { 0 } else { 2 }
     expect read_file(draft) is not none
+  })
+}
+
+// ## The question
+
+const asked_about_pruned = "Write 3 merges to merges.txt? [y]es, [e]dit again, [n]o: "
+
+// Returns once the run is waiting for an answer, or has ended. The last report is in "paged".
+fn start_on_terminal(arguments: Str) -> HostProcess {
+  running = start_command("PAGER=saving-pager {arguments}", has_terminal: true)
+  scenarios.wait(1s)
+  running
+}
+
+fn answer(running: HostProcess, line: Str) {
+  running.type_text("{line}\r")
+  scenarios.wait(1m)  // Each byte takes a simulated 2 ms to read.
+}
+
+fn times_asked(running: HostProcess) -> Int { running.terminal_output().count("[n]o: ") }
+
+test "on a terminal, the list is written after a yes and not before" with scenarios {
+  (options, target) = each(("", "merges.txt"), ("-o new", "new"))
+  with_tool(() => {
+    running = start_on_terminal("EDITOR=type:pruned merges.txt {options}")
+    expect running.terminal_output() == asked_about_pruned.replace("merges.txt", target)
+    expect (read_file("paged") else "").starts_with("6 merges: 1 deleted")
+    expect read_file("merges.txt") == sample and read_file("new") is none
+    answer(running, each("y", "Y", "yes", "YES", "yEs"))
+    expect running.exit_code() == 0 and read_file(target) == pruned_list
+    expect temp_files() == []
+  })
+}
+
+test "any other line asks again" with scenarios {
+  line = each("", " ", "ye", "y ", "yes no", "yy", "edit again", "é", "y".repeat(3000))
+  with_tool(() => {
+    running = start_on_terminal("EDITOR=type:pruned merges.txt")
+    answer(running, line)
+    expect running.terminal_output() == asked_about_pruned.repeat(2)
+    expect read_file("merges.txt") == sample
+    answer(running, "y")
+    expect running.exit_code() == 0 and read_file("merges.txt") == pruned_list
+  })
+}
+
+test "no, or the end of the input, writes nothing and names the draft" with scenarios {
+  line: Str? = each("n", "N", "no", "No", none)
+  command = each("EDITOR=type:pruned merges.txt", "EDITOR=quit merges.txt --resume pruned -o new")
+  with_tool(() => {
+    running = start_on_terminal(command)
+    if line is some(typed) { answer(running, typed) } else { running.close_input() }
+    expect running.wait_for_exit(1s) == 1
+    expect read_file("merges.txt") == sample and read_file("new") is none
+    expect read_file(draft_named_in(running.terminal_output()) else "") == as_draft(pruned)
+  })
+}
+
+test "a run that's stopped at the question writes nothing, and its draft stays" with scenarios {
+  with_tool(() => {
+    running = start_on_terminal("EDITOR=type:pruned merges.txt")
+    running.signal(each(:int, :hup, :term, :kill))
+    scenarios.wait(1m)
+    expect running.exit_code() is some(code) and code != 0
+    expect read_file("merges.txt") == sample
+    expect temp_files().map(name => read_file("temp/{name}") else "") == [as_draft(pruned)]
+  })
+}
+
+test "a review that's saved while another waits for its answer isn't overwritten" with scenarios {
+  (options, target) = each(("", "merges.txt"), ("-o new", "new"))
+  with_tool(() => {
+    slow = start_on_terminal("EDITOR=drop:40 merges.txt {options}")
+    quick = start_on_terminal("EDITOR=type:pruned merges.txt {options}")
+    answer(quick, "y")
+    answer(slow, "y")
+    expect (quick.exit_code(), slow.exit_code()) == (0, 1)
+    expect slow.terminal_output().contains("couldn't write the new list")
+    expect read_file(target) == pruned_list
+  })
+}
+
+test "there's no question with --yes, or if every merge stays in its old order" with scenarios {
+  (command, expected) = each(("EDITOR=type:pruned --yes", pruned_list), ("EDITOR=quit", sample))
+  with_tool(() => {
+    running = start_on_terminal("{command} merges.txt -o new")
+    expect running.exit_code() == 0 and times_asked(running) == 0
+    expect read_file("new") == expected and read_file("paged") is not none
+  })
+}
+
+test "the question needs standard input to be a terminal, but not standard output" with scenarios {
+  with_tool(() => {
+    command = "EDITOR=type:pruned PAGER=saving-pager merges.txt"
+    piped_in = start_command("{command} -o new", piped_input: "n\n", has_terminal: true)
+    expect piped_in.wait_for_exit(1s) == 0 and read_file("new") == pruned_list
+
+    piped_out = start_command(command, has_piped_output: true, has_terminal: true)
+    scenarios.wait(1s)
+    expect piped_out.stdout().ends_with("built on <p> from removed merge 4\n")
+    expect piped_out.terminal_output() == asked_about_pruned
+  })
+}
+
+test "a reordering alone is asked about, and so is an empty list" with scenarios {
+  (text, count) = each((pruned.replace("4 <p", "3 < p 60\n4 <p"), 6), ("# nothing\n", 0))
+  with_tool(() => {
+    write_file("typed", text)
+    running = start_on_terminal("EDITOR=type:typed merges.txt")
+    expect running.terminal_output().starts_with("Write {count} merges to merges.txt? ")
+  })
+}
+
+test "--yes overrides no refusal, and does nothing with --print" with scenarios {
+  with_tool(() => {
+    expect run_command("merges.txt --yes --print") == run_command("merges.txt --print")
+    expect start_on_terminal("EDITOR=type:misordered merges.txt --yes").exit_code() == 1
+    expect read_file("merges.txt") == sample
+
+    write_file("bad", "t he 70\nh e 80\n")
+    unbuilt = run_command("bad --yes")
+    expect unbuilt.exit_code == 2 and unbuilt.stderr.contains("bad:1")
+
+    write_file("draft", as_draft(pruned))
+    write_file("merges.txt", sample + "i n 40\n")
+    stale = run_command("merges.txt --yes --resume draft")
+    expect stale.exit_code == 2 and stale.stderr.contains("another")
+  })
+}
+
+test "going back and saving the text as it came gives the same report and question" with scenarios {
+  with_tool(() => {
+    running = start_on_terminal("EDITOR=copy:opened merges.txt --resume pruned")
+    first_report = read_file("paged") else panic("there was no report")
+    for round in 2..=3 {
+      scenarios.remove_file("paged")
+      answer(running, each("e", "E", "edit", "Edit"))
+      expect read_file("opened")
+        == pruned.replace("4 <p", "#     3  <                 p                        60\n4 <p")
+      expect read_file("paged") == first_report and read_file("merges.txt") == sample
+      expect running.terminal_output() == asked_about_pruned.repeat(round)
+    }
+
+    answer(running, "y")
+    expect running.exit_code() == 0 and read_file("merges.txt") == pruned_list
   })
 }
