@@ -507,3 +507,152 @@ test "going back and saving the text as it came gives the same report and questi
     expect running.exit_code() == 0 and read_file("merges.txt") == pruned_list
   })
 }
+
+// ## Editing again
+
+const five = "#version: 0.2\nĠ t 90\nh e 80\nĠt he 70\n< p 60\n<p > 50\n"
+
+const five_printed = """
+  # This text is for the list with checksum f3087c9535c5d32f.
+  # Delete a line to delete its merge. The merges that are built on it will go too.
+  # Move a line to reorder it, but keep it below the merges that make its parts.
+  # Leave each line's rank, parts and count as they are.
+  # Save and quit when you're done. To cancel, delete everything, even these comments.
+  # ␣ is a space, and \\xNN is a byte that can't be shown.
+  #
+  # rank  left              right                 fired
+       0  ␣                 t                        90
+       1  h                 e                        80
+       2  ␣t                he                       70
+       3  <                 p                        60
+       4  <p                >                        50
+
+  """
+
+// The line of each of these ranks is commented out.
+fn commenting(ranks: [Int]) -> Text {
+  var text: Text = five_printed
+  for rank in ranks { text = text.replace("\n     {rank}  ", "\n#     {rank}  ") }
+  text
+}
+
+// Deletes ranks 1 and 3, and waits at the question. The editor always saves the file "next".
+fn start_going_back() -> HostProcess {
+  write_file("merges.txt", five)
+  write_file(
+    "next",
+    commenting([1, 3]).lines().filter(line => not line.starts_with("#  ")).join("\n"),
+  )
+  start_on_terminal("EDITOR=copy:opened,type:next merges.txt")
+}
+
+fn go_back(running: HostProcess, saved: Str) {
+  write_file("next", saved)
+  answer(running, "e")
+}
+
+test "taking out a # restores the merge, and what was lost only through it" with scenarios {
+  with_tool(() => {
+    running = start_going_back()
+    expect read_file("opened") == five_printed
+    expect running.terminal_output().starts_with("Write 1 merge to merges.txt? ")
+
+    go_back(running, commenting([3]))
+    expect read_file("opened") == commenting([1, 3])
+    expect (read_file("paged") else "").starts_with("5 merges: 1 deleted, 1 removed by the cascade")
+    expect running.terminal_output().ends_with(asked_about_pruned)
+    expect read_file("merges.txt") == five
+
+    answer(running, "y")
+    expect running.exit_code() == 0 and temp_files() == []
+    expect read_file("merges.txt") == "#version: 0.2\nĠ t 90\nh e 80\nĠt he 70\n"
+  })
+}
+
+test "restoring every merge needs no second question" with scenarios {
+  with_tool(() => {
+    running = start_going_back()
+    go_back(running, five_printed)
+    expect running.exit_code() == 0 and times_asked(running) == 1
+    expect read_file("merges.txt") == five
+  })
+}
+
+test "a no after going back keeps the latest text" with scenarios {
+  with_tool(() => {
+    running = start_going_back()
+    go_back(running, commenting([3]))
+    answer(running, "n")
+    expect running.exit_code() == 1 and read_file("merges.txt") == five
+    expect read_file(draft_named_in(running.terminal_output()) else "") == commenting([3])
+  })
+}
+
+test "a text that's refused or emptied after going back doesn't fall back on the earlier one"
+    with scenarios {
+  (saved, message) = each((misordered, "the text is still refused"), ("", "the text is empty"))
+  with_tool(() => {
+    running = start_going_back()
+    go_back(running, saved)
+    expect running.exit_code() == 1 and running.terminal_output().contains(message)
+    expect times_asked(running) == 1 and read_file("merges.txt") == five
+  })
+}
+
+test "if the editor fails after going back, the draft has the reopened text" with scenarios {
+  with_tool(() => {
+    running = start_going_back()
+    scenarios.remove_file("next")
+    answer(running, "e")
+    expect running.exit_code() == 1 and read_file("merges.txt") == five
+    expect read_file(draft_named_in(running.terminal_output()) else "") == commenting([1, 3])
+  })
+}
+
+test "--print shows a draft as it is, with or without a checksum" with scenarios {
+  draft = each(
+    "{five_printed.lines()[0]}\n     0  ␣                 t                        90\n"
+      + "#     1  h                 e                        80\n"
+      + "     2  ␣t                he                       70\n"
+      + "     4  <p                >                        50\n",
+    "     1  h                 e                        80\n"
+      + "     0  ␣                 t                        90\n",
+  )
+
+  with_tool(() => {
+    write_file("merges.txt", five)
+    write_file("draft", draft)
+    expect run_command("merges.txt --resume draft --print") == CommandResult { stdout: draft }
+    expect run_command("merges.txt --yes --print") == CommandResult { stdout: five_printed }
+  })
+}
+
+test "a list with only some counts, or with tokens that look alike, is shown as it is"
+    with scenarios {
+  (contents, checksum, rows) = each(
+    (
+      "h e 80\nt he\n",
+      "b94d9b224e145faa",
+      [
+        "     0  h                 e                        80",
+        "     1  t                 he                        -",
+      ][..],
+    ),
+    (
+      "a b 9\nÐ ° 8\nÐ° b 7\n",
+      "ed6fce69e44b73f7",
+      [
+        "     0  a                 b                         9",
+        `     1  \xd0              \xb0                      8`,
+        "     2  \u{430}                 b                         7",
+      ][..],
+    ),
+  )
+
+  top = five_printed.replace("f3087c9535c5d32f", checksum).lines()[..8].join("\n")
+  with_tool(() => {
+    write_file("merges.txt", contents)
+    expect run_command("merges.txt --print")
+      == CommandResult { stdout: "{top}\n{rows.join("\n")}\n" }
+  })
+}
