@@ -1,9 +1,9 @@
 #!/usr/bin/env python3
 """Prunes a list as long as a large tokenizer's on a terminal, and checks it against a model."""
-import os
-import pty
 import random
-import subprocess
+import re
+
+from session import QUESTION, Session
 
 MERGES = 200_000
 
@@ -27,12 +27,7 @@ with open("merges.txt", "wb") as file:
 
 def review(script):
     """Edits merges.txt with a shell script, and returns the exit code."""
-    with open("editor", "w") as file:
-        file.write(script)
-    settings = {"VISUAL": "sh editor", "PAGER": "cat > paged", "TERM": "xterm", "TMPDIR": os.getcwd()}
-    _controller, terminal = pty.openpty()
-    command = [os.environ["PROGRAM"], "merges.txt", "--out", "new"]
-    return subprocess.run(command, env=os.environ | settings, stdout=terminal, timeout=60).returncode
+    return Session("merges.txt --out new --yes", script).finish()
 
 
 def contents(name):
@@ -60,3 +55,18 @@ for rank, (left, right) in enumerate(pairs):
 assert review('grep -av "^ *[0-9]*77 " "$1" > next; cp next "$1"') == 0
 assert contents("new") == b"".join(expected)
 assert contents("paged").count(b"  built on ") == len(gone) - MERGES // 100 > 0
+
+# Delete those again, or every merge, then go back and save the text as it came.
+for pattern, survivors in [("^ *[0-9]*77 ", expected), ("^ *[0-9]", [])]:
+    editor = f'cp "$1" opened; grep -av "{pattern}" opened > "$1"'
+    run = Session("merges.txt --out new", editor)
+    question = f"Write {len(survivors):,} merges to new? {QUESTION}"
+    run.wait_for(question)
+    printed, report = contents("opened"), contents("paged")
+    run.type("e\r")
+    run.wait_for(question)
+    assert contents("opened") == re.sub(f"(?m)^(?={pattern})".encode(), b"#", printed)
+    assert contents("paged") == report
+    run.type("y\r")
+    assert run.finish() == 0
+    assert contents("new") == b"".join(survivors)
