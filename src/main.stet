@@ -56,17 +56,51 @@ claim before Snapshot.replace_if_unchanged(_, _, written) {
   }
 }
 
+// What's written is the list in the last report. Unless there was no need to ask, the user has said
+// yes since that report closed.
+claim before Snapshot.replace_if_unchanged(_, _, written) {
+  last show_report(list, outcome) returned _
+    and is_file_of(written, outcome.survivors.merges)
+    and (is_unattended()
+      or outcome.survivors.merges == list.merges
+      or after show_report(_, _) returned _ { last question.ask returned :yes })
+}
+
+spec fn is_unattended() -> Bool {
+  (any cli.read<Options>(_, _, _, _, _) returned options { options.yes })
+    or question.can_ask returned false
+}
+
+// The question gives the size of that list, and names the file that it would go to.
+claim before question.ask(count, _) {
+  last show_report(_, outcome) returned _ and count == outcome.survivors.merges.size
+}
+
+claim before Snapshot.replace_if_unchanged(_, target, _) {
+  every question.ask(_, named) returned answer { named == target and answer != :no }
+}
+
 // The editor first gets the list's text or a draft, and after that only the text that it last
-// saved, with comments on the lines that are refused.
+// saved, with comments on the lines that are refused, or with the deleted merges brought back.
 claim before user.any_editor(opened, _, _) {
   any parse_list(_, _) returned file {
     if user.any_editor called {
-      last user.any_editor returned :saved(saved) and is_refusal_of(saved, file.list.merges, opened)
+      last user.any_editor returned :saved(saved)
+        and (is_refusal_of(saved, file.list.merges, opened)
+          or is_reopening(saved, file.list, opened))
     } else {
       is_listing_of(opened.line_list(), file.list.merges)
         or any read_draft(_) returned draft { opened == draft }
     }
   }
+}
+
+spec fn is_reopening(saved: Str, list: MergeList, opened: Str) -> Bool {
+  last question.ask returned :edit_again
+    and last reopening.with_deleted_merges(from, original) returned text
+    and from == saved
+    and original == list.merges
+    and text == opened
 }
 
 // A run can be stopped at any time, so nothing is done with a saved text until it has been put in a
@@ -183,6 +217,15 @@ fn edit_until_accepted(list: MergeList, edit work: Work) -> Outcome {
     every merge in result.survivors.merges { list.merges.has(merge) }
   }
 
+  claim if succeeds {
+    last user.any_editor returned :saved(saved)
+      and saved == work.text
+      and is_outcome_of(saved, list.merges, result)
+      and if is_listing_of(saved.line_list(), list.merges) {
+        result.survivors.merges == list.merges
+      }
+  }
+
   claim if succeeds { has_causes(list.merges, result.fates) }
 
   // It never ends without having given the editor the text of its last refusal.
@@ -228,6 +271,12 @@ fn show_report(list: MergeList, outcome: Outcome) {
 
 fn edit_until_confirmed(list: MergeList, target: Path, may_ask: Bool, edit work: Work) -> Outcome {
   loop {
+    invariant if user.any_editor called {
+      last user.any_editor returned :saved(saved) and is_reopening(saved, list, work.text)
+    } else {
+      work.text == (old work).text
+    }
+
     outcome = edit_until_accepted(list, edit work)
     show_report(list, outcome)
     if not may_ask or outcome.survivors.merges == list.merges { return outcome }

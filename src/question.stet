@@ -6,6 +6,10 @@ import system
 pub type Answer = yes | edit_again | no
 
 pub fn can_ask() -> Bool {
+  claim result
+    or Terminal.is_terminal(:input) returned false
+    or Terminal.is_terminal(:error) returned false
+
   Terminal.is_terminal(:input) and Terminal.is_terminal(:error)
 }
 
@@ -18,6 +22,11 @@ table answer_in(lower_case_line: [u8]) -> Answer? {
 
 // A terminal that has ended or failed can't give a yes, so that counts as no.
 pub fn ask(count: Size, target: Path) -> Answer {
+  claim if result is :yes {
+    last io.read_stdin_line returned some(typed)
+      and (typed.lower_ascii() == "y" or typed.lower_ascii() == "yes")
+  }
+
   amount = count.with_noun("merge", "merges")
   name = printf.replace_control_chars(target.display())
   loop {
