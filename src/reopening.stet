@@ -1,40 +1,97 @@
 // The text that the editor gets when the user goes back after a report.
-import ./listing
-import ./merges { Merge }
+part proofs/reopening
+
+import ./listing { is_remark }
+import ./merges { Merge, MergeList }
+import ./plain_text { is_one_line }
+import ./verdict { only_adds_remarks, own_lines, own_part, saved_lines }
 
 const byte_order_mark = "\u{feff}"
 const line_breaks = ascii_set("\r\n")
 
 data Line { text: Str, ending: Str }
 
-// Returns an accepted text with each merge that it has no line for brought back as a comment.
-pub fn with_deleted_merges(saved: Str, merges: [Merge]) -> Text {
-  body = saved.trim_prefix(byte_order_mark)
-  lines = without_refusals(lines_of(body))
-  missing = missing_ranks(lines, merges)
-
-  var text: Text = if body.size < saved.size { byte_order_mark } else { "" }
-  for gap, ranks in missing {
-    ending = lines.get(max(gap - 1, 0))?.ending else "\n"
-    for rank in ranks {
-      text.add("#{listing.row(listing.fields(rank, merges[rank]))}{ending}")
+// Going back loses no work: saving the reopened text as it is has the same outcome.
+pub proof fn going_back_changes_nothing(saved: Str, list: MergeList) {
+  claim if with_deleted_merges(saved, list.merges) returns again {
+    if verdict.judge(saved, list) is :accepted(outcome) {
+      verdict.judge(again, list) == :accepted(outcome)
     }
-
-    if lines.get(gap) is some(line) { text.add("{line.text}{line.ending}") }
   }
 
-  text
+  if with_deleted_merges(saved, list.merges) returns again {
+    verdict.remarks_change_nothing(saved, again, list)
+  }
+}
+
+// Returns an accepted text with each merge that it has no line for brought back as a comment.
+pub fn with_deleted_merges(saved: Str, merges: [Merge]) -> Text {
+  claim only_adds_remarks(own_lines(saved_lines(result)), own_lines(saved_lines(saved)))
+
+  lines = without_refusals(lines_of(saved.trim_prefix(byte_order_mark)))
+  missing = missing_ranks(lines, merges)
+
+  var text = ""
+  for gap, ranks in missing {
+    invariant is_between_lines(text)
+    invariant only_adds_remarks(content(text), content_of(lines[..min(gap, lines.size)]))
+
+    ending = lines.get(max(gap - 1, 0))?.ending else "\n"
+    for rank in ranks {
+      invariant is_between_lines(text)
+      invariant only_adds_remarks(content(text), content_of(lines[..gap]))
+
+      comment = "#{listing.row(listing.fields(rank, merges[rank]))}"
+      proof comment_is_remark(content(text), content_of(lines[..gap]), comment)
+      add_line(edit text, Line { text: comment, ending })
+    }
+
+    if lines.get(gap) is some(line) {
+      prove content_of(lines[..gap + 1]) == content_of(lines[..gap]) + line_content(line.text)
+      proof both_grow(content(text), content_of(lines[..gap]), line_content(line.text))
+      add_line(edit text, line)
+    }
+  }
+
+  // A reader drops one mark, so a first line that begins with another needs one in front of it.
+  has_mark = saved.starts_with(byte_order_mark) or text.starts_with(byte_order_mark)
+  mark = if has_mark { byte_order_mark } else { "" }
+  reopened = "{mark}{text}"
+  proof content_is_read(saved)
+  proof content_is_read(reopened)
+  prove reopened.trim_prefix(byte_order_mark) == text
+  proof empty_lines_dont_count(own_lines(saved_lines(reopened)), own_lines(saved_lines(saved)))
+  reopened
+}
+
+fn add_line(edit text: Text, line: Line) {
+  proved require is_between_lines(text) and is_line(line)
+  claim is_between_lines(text) and content(text) == content(old text) + line_content(line.text)
+
+  proof content_joins(text, line.text + line.ending)
+  proof content_of_line(line.text, line.ending)
+  text.add(line.text)
+  text.add(line.ending)
 }
 
 // A last line with no ending gets that of the line above, since a comment may have to follow it.
 fn lines_of(text: Str) -> List<Line> {
+  claim content_of(result) == content(text) and every line in result { is_line(line) }
+
   var lines = List<Line>(), rest = text
   while rest.bytes.find_in(line_breaks) is some(end) {
+    invariant content_of(lines) + content(rest) == content(text)
+    invariant every line in lines { is_line(line) }
+
     next = if rest[end..].starts_with("\r\n") { end + 2 } else { end + 1 }
+    proof content_of_line(rest[..end], rest[end..next])
+    proof content_joins(rest[..next], rest[next..])
+    prove rest[..end] + rest[end..next] == rest[..next] and rest[..next] + rest[next..] == rest
     lines.push(Line { text: rest[..end], ending: rest[end..next] })
     rest = rest[next..]
   }
 
+  proof content_of_one_line(rest)
   if not rest.is_empty() {
     lines.push(Line { text: rest, ending: lines.last()?.ending else "\n" })
   }
@@ -44,10 +101,20 @@ fn lines_of(text: Str) -> List<Line> {
 
 // The text has been accepted, so a refusal that's still in it is no longer true.
 fn without_refusals(lines: [Line]) -> List<Line> {
+  proved require every line in lines { is_line(line) }
+  claim content_of(result) == content_of(lines) and every line in result { is_line(line) }
+
   var cleaned = List<Line>()
-  for line in lines {
+  for at, line in lines {
+    invariant content_of(cleaned) == content_of(lines[..at])
+    invariant every done in cleaned { is_line(done) }
+
     (before, refusal) = line.text.cut_text(listing.marker)
     own = if refusal is none { before } else { before.trim_end() }
+    prove own == line.text or own == own_part(line.text)
+    proof own_part_is_own(line.text)
+    prove line_content(own) == line_content(line.text)
+    prove lines[..at + 1] == lines[..at] + [line]
     if refusal is none or not own.is_empty() { cleaned.push(Line { ..line, text: own }) }
   }
 
@@ -65,6 +132,8 @@ fn commented_rank(line: Str, merges: [Merge]) -> Size? {
 
 // Returns the ranks to bring back above each line, and then those for the end of the text.
 fn missing_ranks(lines: [Line], merges: [Merge]) -> List<List<Size>> {
+  claim result.size == lines.size + 1
+
   var places = Map<Size, Size>(), first: Size? = none
   for index, line in lines {
     live = live_rank(line.text, merges)

@@ -1,5 +1,5 @@
 // Decides what to do with the text that the user saved.
-part proofs/verdict
+part proofs/verdict, proofs/remarks
 
 import ./cascade { Outcome, is_cascade }
 import ./listing {
@@ -25,7 +25,7 @@ pub spec fn saved_lines(saved: Str) -> [[u8]] {
 }
 
 // The line without our comment, or any spaces at its end.
-spec fn own_part(line: [u8]) -> [u8] {
+pub spec fn own_part(line: [u8]) -> [u8] {
   comment = first_split_index(line, marker, 0)
   (if comment < 0 { line } else { line[..comment] }).trim_end_chars(spaces)
 }
@@ -35,7 +35,7 @@ spec fn is_only_ours(line: [u8]) -> Bool {
 }
 
 // What the user wrote, apart from our comments.
-spec fn own_lines(lines: [[u8]]) -> [[u8]] {
+pub spec fn own_lines(lines: [[u8]]) -> [[u8]] {
   lines.filter(line => not is_only_ours(line)).map(line => own_part(line))
 }
 

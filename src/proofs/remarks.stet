@@ -1,0 +1,100 @@
+// Why adding comments to an accepted text changes nothing about its verdict.
+part of verdict
+
+pub spec fn live_lines(text: [[u8]]) -> [[u8]] { text.filter(line => not is_remark(line)) }
+
+// Whether it has all of the old text's lines that aren't empty, and adds only remarks to them.
+pub spec fn only_adds_remarks(text: [[u8]], old_text: [[u8]]) -> Bool {
+  live_lines(text) == live_lines(old_text)
+    and every line in old_text { line.size == 0 or text.has(line) }
+}
+
+pub proof fn remarks_change_nothing(saved: Str, again: Str, list: MergeList) {
+  require only_adds_remarks(own_lines(saved_lines(again)), own_lines(saved_lines(saved)))
+  claim if judge(saved, list) is :accepted(outcome) { judge(again, list) == :accepted(outcome) }
+
+  first = own_lines(saved_lines(saved))
+  second = own_lines(saved_lines(again))
+  live_lines_have_the_ranks(first)
+  live_lines_have_the_ranks(second)
+  faults_are_in_live_lines(first, list.merges)
+  faults_are_in_live_lines(second, list.merges)
+  prove if not is_blank(first) { not is_blank(second) }
+}
+
+proof fn live_lines_have_the_ranks(text: [[u8]]) {
+  decreases text.size
+  claim ranks_in(live_lines(text)) == ranks_in(text)
+
+  last = text.last() else return
+  above = text[..text.size - 1]
+  live_lines_have_the_ranks(above)
+  prove live_lines(text) == live_lines(above) + (if is_remark(last) { [] } else { [last] })
+  prove if is_remark(last) { rank_of(last) is none }
+}
+
+spec fn is_readable(text: [[u8]], merges: [Merge]) -> Bool {
+  every at in 0..text.size { not is_unreadable(text, at, merges) }
+}
+
+proof fn faults_are_in_live_lines(text: [[u8]], merges: [Merge]) {
+  claim (every at in 0..text.size { not is_faulty(text, at, merges) })
+    == (is_readable(live_lines(text), merges)
+      and every at in 0..ranks_in(text).size { not review.is_at_fault(merges, ranks_in(text), at) })
+
+  live_lines_read_alike(text, merges)
+  if is_readable(text, merges) { ranks_have_lines(text) }
+}
+
+proof fn live_lines_read_alike(text: [[u8]], merges: [Merge]) {
+  decreases text.size
+  claim is_readable(live_lines(text), merges) == is_readable(text, merges)
+
+  last = text.last() else return
+  above = text[..text.size - 1]
+  live_lines_read_alike(above, merges)
+  prove live_lines(text) == live_lines(above) + (if is_remark(last) { [] } else { [last] })
+  readable_grows(above, last, merges)
+  readable_grows(live_lines(above), last, merges)
+  live_lines_have_the_ranks(above)
+  prove text == above + [last]
+}
+
+proof fn readable_grows(above: [[u8]], last: [u8], merges: [Merge]) {
+  claim is_readable(above + [last], merges)
+    == (is_readable(above, merges)
+      and (is_remark(last)
+        or (is_listed(last, merges)
+          and rank_of(last) is some(rank)
+          and not ranks_in(above).has(rank))))
+
+  prove every at in 0..above.size {
+    is_unreadable(above + [last], at, merges) == is_unreadable(above, at, merges)
+  }
+
+  prove every line in above {
+    if is_remark(line) { rank_of(line) is none }
+  }
+
+  prove if is_readable(above, merges) {
+    every line in above { is_remark(line) or is_listed(line, merges) }
+  }
+
+  prove is_readable(above + [last], merges)
+    == (is_readable(above, merges) and not is_unreadable(above + [last], above.size, merges))
+}
+
+proof fn ranks_have_lines(text: [[u8]]) {
+  decreases text.size
+  claim every position in 0..ranks_in(text).size {
+    any at in 0..text.size {
+      not is_remark(text[at]) and ranks_in(text[..at]).size == position
+    }
+  }
+
+  last = text.last() else return
+  above = text[..text.size - 1]
+  ranks_have_lines(above)
+  prove if is_remark(last) { rank_of(last) is none }
+  prove every at in 0..above.size { above[..at] == text[..at] }
+}
