@@ -283,7 +283,7 @@ fn edit_until_confirmed(list: MergeList, target: Path, may_ask: Bool, edit work:
 
     match question.ask(outcome.survivors.merges.size, target) {
       :yes => return outcome
-      :edit_again => work.keep(reopening.with_deleted_merges(work.text, list.merges))
+      :edit_again => work.go_back(list)
       :no => fail Stop {
         ..not_saved("you didn't say yes, so nothing was written"),
         is_declined: true,
@@ -333,6 +333,15 @@ fn Work.keep(edit self, take text: Text) {
   @text = text
   @draft_error = none
   save_draft(@draft, @text, @list_stamp) catch e { @draft_error = e }
+}
+
+fn Work.go_back(edit self, list: MergeList) {
+  claim last reopening.with_deleted_merges(from, original) returned text
+    and from == (old self).text
+    and original == list.merges
+    and text == @text
+
+  @keep(reopening.with_deleted_merges(@text, list.merges))
 }
 
 fn with_draft(stop: Stop, work: Work) -> Stop {
