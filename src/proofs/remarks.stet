@@ -29,7 +29,6 @@ proof fn live_lines_have_the_ranks(text: [[u8]]) {
   last = text.last() else return
   above = text[..text.size - 1]
   live_lines_have_the_ranks(above)
-  prove live_lines(text) == live_lines(above) + (if is_remark(last) { [] } else { [last] })
   prove if is_remark(last) { rank_of(last) is none }
 }
 
@@ -53,11 +52,9 @@ proof fn live_lines_read_alike(text: [[u8]], merges: [Merge]) {
   last = text.last() else return
   above = text[..text.size - 1]
   live_lines_read_alike(above, merges)
-  prove live_lines(text) == live_lines(above) + (if is_remark(last) { [] } else { [last] })
   readable_grows(above, last, merges)
   readable_grows(live_lines(above), last, merges)
   live_lines_have_the_ranks(above)
-  prove text == above + [last]
 }
 
 proof fn readable_grows(above: [[u8]], last: [u8], merges: [Merge]) {
@@ -68,20 +65,9 @@ proof fn readable_grows(above: [[u8]], last: [u8], merges: [Merge]) {
           and rank_of(last) is some(rank)
           and not ranks_in(above).has(rank))))
 
-  prove every at in 0..above.size {
-    is_unreadable(above + [last], at, merges) == is_unreadable(above, at, merges)
-  }
-
   prove every line in above {
     if is_remark(line) { rank_of(line) is none }
   }
-
-  prove if is_readable(above, merges) {
-    every line in above { is_remark(line) or is_listed(line, merges) }
-  }
-
-  prove is_readable(above + [last], merges)
-    == (is_readable(above, merges) and not is_unreadable(above + [last], above.size, merges))
 }
 
 proof fn ranks_have_lines(text: [[u8]]) {

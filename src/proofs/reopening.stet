@@ -52,27 +52,20 @@ proof fn content_splits(a: [u8], line_break: u8, b: [u8]) {
 
 proof fn content_splits_at_lf(a: [u8], b: [u8]) {
   claim content(a + ['\n'] + b) == content(a) + content(b)
-
-  parts_join(a, '\n', b)
 }
 
 proof fn content_of_one_line(line: [u8]) {
   require is_one_line(line)
   claim content(line) == line_content(line)
-
-  parts_one(line, '\n')
-  parts_one(line, '\r')
 }
 
 proof fn content_of_line(line: [u8], ending: [u8]) {
   require is_one_line(line), is_ending(ending)
   claim content(line + ending) == line_content(line)
 
-  content_of_one_line(line)
   content_of_one_line([])
   content_splits([], '\n', [])
   content_splits(line, ending[0], ending[1..])
-  prove line + ending == line + [ending[0]] + ending[1..]
 }
 
 proof fn content_joins(a: [u8], b: [u8]) {
@@ -82,7 +75,6 @@ proof fn content_joins(a: [u8], b: [u8]) {
   content_of_one_line([])
   last = a.last() else return
   start = a[..a.size - 1]
-  prove a == start + [last] + [] and a + b == start + [last] + b
   content_splits(start, last, [])
   content_splits(start, last, b)
 }
@@ -118,7 +110,6 @@ proof fn own_lines_have_content(lines: [[u8]]) {
   last = lines.last() else return
   above = lines[..lines.size - 1]
   own_lines_have_content(above)
-  prove lines == above + [last]
   prove own_lines(lines) == own_lines(above) + own_lines([last])
   prove filled(own_lines([last])) == line_content(last)
 }
@@ -133,11 +124,7 @@ proof fn content_is_read(saved: Str) {
   own_lines_have_content(saved_lines(saved))
 }
 
-proof fn own_part_is_own(line: [u8]) {
-  claim own_part(own_part(line)) == own_part(line)
-
-  prove first_split_index(own_part(line), listing.marker, 0) < 0
-}
+proof fn own_part_is_own(line: [u8]) { claim own_part(own_part(line)) == own_part(line) }
 
 proof fn comment_is_remark(text: [[u8]], old_text: [[u8]], comment: [u8]) {
   require only_adds_remarks(text, old_text), comment.first() == '#'
@@ -155,6 +142,7 @@ proof fn empty_lines_dont_count(text: [[u8]], old_text: [[u8]]) {
   require only_adds_remarks(filled(text), filled(old_text))
   claim only_adds_remarks(text, old_text)
 
+  // Leaving out the empty lines changes the live lines of neither text.
   empty_lines_are_remarks(text)
   empty_lines_are_remarks(old_text)
 }
