@@ -35,7 +35,7 @@ claim before save_list(_, _, file) {
 }
 
 // The bytes that are written spell what's left of the list that was read, after the edit in the
-// last text that the user saved. A true report of that has been paged.
+// last text that the user saved. The last thing paged was a true report of that.
 claim before Snapshot.replace_if_unchanged(_, _, written) {
   any parse_list(_, contents) returned file {
     any show_report(_, outcome) returned _ {
@@ -43,7 +43,7 @@ claim before Snapshot.replace_if_unchanged(_, _, written) {
         and is_file_of(written, outcome.survivors.merges)
         and (last user.any_editor returned :saved(saved)
           and is_outcome_of(saved, file.list.merges, outcome))
-        and any page(shown) returned _ { is_report_of(shown, file.list.merges, outcome.fates) }
+        and (last page(shown) returned _ and is_report_of(shown, file.list.merges, outcome.fates))
     }
   }
 }
@@ -59,10 +59,10 @@ claim before Snapshot.replace_if_unchanged(_, _, written) {
 // What's written is the list in the last report. Unless there was no need to ask, the user has said
 // yes since that report closed.
 claim before Snapshot.replace_if_unchanged(_, _, written) {
-  last show_report(list, outcome) returned _
+  last show_report(_, outcome) returned _
     and is_file_of(written, outcome.survivors.merges)
     and (is_unattended()
-      or outcome.survivors.merges == list.merges
+      or (any parse_list(_, _) returned file { outcome.survivors.merges == file.list.merges })
       or after show_report(_, _) returned _ { last question.ask returned :yes })
 }
 
