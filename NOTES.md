@@ -43,7 +43,7 @@
   the line of the rank before it. Rank 0 goes directly above the first merge's line, or at the end if there's none.
 - Those lines may be live or commented out. If the rank before has several, its live one counts, or else its first.
 - A merge gets no second comment if its whole line is there behind one `#`, with any spacing or comment after it.
-- The reopened text keeps the user's lines, with their spaces and endings. Comments from an earlier refusal are taken out.
+- The reopened text keeps the user's lines, with their spaces and endings. An earlier refusal's comments are taken out.
 - A restored line is judged like any other, so after a reordering it may have to be moved.
 - Each time the editor closes, its text is copied to a draft in the temporary folder. A run removes its own draft once
   the list is written, or if there's no work in it. It never removes the one that `--resume` names.
