@@ -1,9 +1,12 @@
 # Notes
 
 ## Open questions
-- **After `e`, is there a question if I restore every merge to its old place?** What's saved next "gets its own report
-  and question", but there's to be none "if every merge stays in its old order". The second is taken to win, so that
-  list is written unasked. It's the original, byte for byte, so this only matters if `--out` names a file that exists.
+- **Should a very long word be cut short in a merge's comment?** The ticket gives no limit, so it's shown whole. A word
+  of a megabyte is then repeated on the line of each merge that it uses most, which can make a text of gigabytes.
+  `--report` has no such comments.
+- **Should a line that's joined onto the one above still be refused when there's a sample?** It lands in that line's
+  comment, so its merge counts as deleted, and the report says so. With no comment there, it's refused. Refusing it
+  would change what a comment may hold in runs without a sample, so I left it.
 
 ## Rules that must always hold
 1. Every merge in the list that I save has parts that are single bytes, or are made by a merge above it.
@@ -16,6 +19,9 @@
    mine, and is left alone if somebody else has changed it by then. There's no lock against a change after that check.
 8. When I'm asked, nothing is written unless I answer yes, and what's written is the list in the last report that I saw.
 9. Going back loses none of my work: if I save the reopened text as it is, I get the same report.
+10. The sample only informs me: the same edit writes the same bytes with it or without.
+11. A word's tokens, joined, are exactly that word.
+12. "After" is true of the list that's written: if I try that list on the same sample, it's the "before".
 
 ## Other rules that a user would notice
 - A list that already breaks rule 1 is refused with its line number, before the editor opens.
@@ -34,13 +40,14 @@
 - Leaving a refused text as it is ends the run, and writes nothing.
 - If the editor or the pager fails, nothing is written.
 - After the report, the question is asked on standard error if that and standard input are both terminals, unless
-  `--yes` is given or every merge stays in its old order. `--yes` overrides no refusal.
+  `--yes` is given or every merge stays in its old order, even after `e`. `--yes` overrides no refusal.
 - The answer is `y`, `yes`, `e`, `edit`, `n` or `no`, in either case. Any other line asks again, even one that only adds
   a space. The end of the input, or a terminal that fails, counts as no.
 - No exits with 1, and keeps and names the run's draft, even if that's the text that was resumed. Ctrl-C at the question
   leaves the draft, but doesn't name it.
-- `e` reopens the last text, with each deleted merge as `#` and then its line as first printed. That goes directly below
-  the line of the rank before it. Rank 0 goes directly above the first merge's line, or at the end if there's none.
+- `e` reopens the last text, with each deleted merge as `#` and then its line as `--print` would show it, with this
+  run's sample. That goes directly below the line of the rank before it. Rank 0 goes directly above the first merge's
+  line, or at the end if there's none.
 - Those lines may be live or commented out. If the rank before has several, its live one counts, or else its first.
 - A merge gets no second comment if its whole line is there behind one `#`, with any spacing or comment after it.
 - The reopened text keeps the user's lines, with their spaces and endings. An earlier refusal's comments are taken out.
@@ -53,3 +60,13 @@
   any merge that it doesn't mention counts as deleted.
 - Each surviving line keeps its spacing and its line ending. A last line with no ending gets one if it moves up.
 - Blank lines are allowed only at the end of the list's file.
+- Each `--sample` is read once, before the editor opens, even if a draft is printed. A file that's named twice counts
+  twice. No word runs from one file into the next, and a byte order mark is punctuation like any other.
+- A word starts as single bytes. The adjacent pair whose merge comes first is joined, leftmost on a tie, one join at a
+  time. So of two merges with the same parts, only the upper one is ever used.
+- A merge's comment is about the original list. Its word is the one with the most uses over all of its occurrences.
+- Words that tie go in byte order. All of the sample's numbers have thousands commas, even the percentage.
+- The percentage rounds halves away from zero, and has `-` exactly when there are fewer tokens, so it can be `-0.0%`.
+- Words that split differently are ranked by the tokens gained or lost, times how often they occur, and 20 are shown.
+- `--report` ignores `--out` and `--yes`. The line that it names is the first that the editor would mark, counted in the
+  draft as it is, with any `# REFUSED` lines.
