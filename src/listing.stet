@@ -5,6 +5,7 @@ import ./cascade { is_order }
 import ./merges { Merge }
 import ./plain_text { add_line, is_at_line_start, is_one_line, is_word }
 import ./spelling
+import ./trial { Trial, Use }
 
 // These line up with the columns of `row`.
 pub const headings = "# rank  left              right                 fired"
@@ -69,6 +70,20 @@ pub fn row(words: [Text; 4]) -> Text {
   line
 }
 
+// A merge's line in the editor. `tried` is the list's trial on the sample, if there is one.
+pub fn line_for(rank: Int, merge: Merge, tried: Trial?) -> Text {
+  claim shows(result, rank, merge) and is_clean(result)
+
+  line = row(fields(rank, merge))
+  found = tried else return line
+  "{line}  # {usage(found.uses[rank])}"
+}
+
+fn usage(found: Use?) -> Text {
+  used = found else return "unused"
+  "used {used.count.with_commas()}, as in {used.example}"
+}
+
 pub spec fn has_marker(line: [u8]) -> Bool {
   any at in 0..line.size { appears_at(line, marker, at) }
 }
@@ -87,7 +102,7 @@ pub spec fn is_listing_of(text: [[u8]], merges: [Merge]) -> Bool {
     and every rank, merge in merges { shows(text[top + rank], rank, merge) }
 }
 
-pub fn render(stamp: Str, merges: [Merge]) -> Text {
+pub fn render(stamp: Str, merges: [Merge], tried: Trial? = none) -> Text {
   require is_clean_comment(stamp)
   claim is_listing_of(result.line_list(), merges)
 
@@ -104,7 +119,7 @@ pub fn render(stamp: Str, merges: [Merge]) -> Text {
   for rank, merge in merges {
     invariant is_at_line_start(text) and is_listing_of(text.line_list(), merges[..rank])
 
-    line = row(fields(rank, merge))
+    line = line_for(rank, merge, tried)
     proof listing_grows(text.line_list(), merges[..rank], line, merge)
     add_line(edit text, line)
   }

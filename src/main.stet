@@ -13,20 +13,22 @@ import ./reopening
 import ./report { is_report_of }
 import ./review { has_causes }
 import ./stamp
+import ./trial { Sample, Trial }
 import ./verdict { is_outcome_of, is_refusal_of }
 
 // Opens a tokenizer's merge list in your editor, to prune and reorder it. Merges that were built on
 // a deleted one are removed too.
 data Options {
   list: cli.File,
-  out: cli.File?,     // write the new list to FILE, and leave LIST as it is
-  resume: cli.File?,  // start from the text in FILE, which an unfinished run left
-  print: Bool,        // print the text to edit, and change nothing
-  yes: Bool,          // write the new list after the report, without asking
+  out: cli.File?,           // write the new list to FILE, and leave LIST as it is
+  resume: cli.File?,        // start from the text in FILE, which an unfinished run left
+  samples: List<cli.File>,  // try the list on the text in FILE, and show what the edit does to it
+  print: Bool,              // print the text to edit, and change nothing
+  yes: Bool,                // write the new list after the report, without asking
 }
 
 Options is cli.Cli {
-  list as "LIST", out as "-o --out FILE", resume as "--resume FILE"
+  list as "LIST", out as "-o --out FILE", resume as "--resume FILE", samples as "--sample FILE"
 }
 
 // A list is saved only if it's the one that a report has described.
@@ -97,7 +99,7 @@ claim before user.any_editor(opened, _, _) {
 
 spec fn is_reopening(saved: Str, list: MergeList, opened: Str) -> Bool {
   last question.ask returned :edit_again
-    and last reopening.with_deleted_merges(from, original) returned text
+    and last reopening.with_deleted_merges(from, original, _) returned text
     and from == saved
     and original == list.merges
     and text == opened
@@ -187,6 +189,15 @@ fn parse_list(path: Path, contents: [u8]) -> MergeFile {
   }
 }
 
+fn read_sample(files: [cli.File]) -> Sample {
+  var words = Sample {}
+  for file in files {
+    words.add(io.read(file.path()) catch e { fail cannot_start(e.unquoted()) })
+  }
+
+  words
+}
+
 fn editor_failure(status: exec.ExitStatus) -> Text {
   match status {
     :exited(code) => "the editor failed with exit code {code}"
@@ -269,7 +280,13 @@ fn show_report(list: MergeList, outcome: Outcome) {
   page(report.render(list.merges, outcome))
 }
 
-fn edit_until_confirmed(list: MergeList, target: Path, may_ask: Bool, edit work: Work) -> Outcome {
+fn edit_until_confirmed(
+  list: MergeList,
+  tried: Trial?,
+  target: Path,
+  may_ask: Bool,
+  edit work: Work,
+) -> Outcome {
   loop {
     invariant if user.any_editor called {
       last user.any_editor returned :saved(saved) and is_reopening(saved, list, work.text)
@@ -283,7 +300,7 @@ fn edit_until_confirmed(list: MergeList, target: Path, may_ask: Bool, edit work:
 
     match question.ask(outcome.survivors.merges.size, target) {
       :yes => return outcome
-      :edit_again => work.go_back(list)
+      :edit_again => work.go_back(list, tried)
       :no => fail Stop {
         ..not_saved("you didn't say yes, so nothing was written"),
         is_declined: true,
@@ -335,13 +352,13 @@ fn Work.keep(edit self, take text: Text) {
   save_draft(@draft, @text, @list_stamp) catch e { @draft_error = e }
 }
 
-fn Work.go_back(edit self, list: MergeList) {
-  claim last reopening.with_deleted_merges(from, original) returned text
+fn Work.go_back(edit self, list: MergeList, tried: Trial?) {
+  claim last reopening.with_deleted_merges(from, original, _) returned text
     and from == (old self).text
     and original == list.merges
     and text == @text
 
-  @keep(reopening.with_deleted_merges(@text, list.merges))
+  @keep(reopening.with_deleted_merges(@text, list.merges, tried))
 }
 
 fn with_draft(stop: Stop, work: Work) -> Stop {
@@ -351,6 +368,7 @@ fn with_draft(stop: Stop, work: Work) -> Stop {
 
 fn review(
   file: MergeFile,
+  tried: Trial?,
   list_stamp: Str,
   first_text: Str,
   target: Path,
@@ -359,7 +377,7 @@ fn review(
 ) {
   var work = Work { text: first_text, list_stamp, draft: new_draft_path() }
   {
-    outcome = edit_until_confirmed(file.list, target, may_ask, edit work)
+    outcome = edit_until_confirmed(file.list, tried, target, may_ask, edit work)
     save_list(target, seen, file.with_list(outcome.survivors))
     remove_draft(work.draft)
     count = outcome.survivors.merges.size.with_noun("merge", "merges")
@@ -392,20 +410,22 @@ fn run(options: Options) {
   path = options.list.path()
   contents = io.read(path) catch e { fail cannot_start(e.unquoted()) }
   file = parse_list(path, contents)
+  words = read_sample(options.samples)
+  tried: Trial? = if options.samples.is_empty() { none } else { trial.run(words, file.list.merges) }
   list_stamp = stamp.of(contents)
   text = if options.resume is some(draft) {
     resumed_text(draft.path(), list_stamp)
   } else {
-    listing.render(list_stamp, file.list.merges)
+    listing.render(list_stamp, file.list.merges, tried)
   }
 
   may_ask = not options.yes and question.can_ask()
   if options.print {
     io.with_stdout(add => add(text)) catch e { fail not_saved("the output is incomplete: {e}") }
   } else if options.out is some(out) and seen_out is some(seen) {
-    review(file, list_stamp, text, out.path(), seen, may_ask)
+    review(file, tried, list_stamp, text, out.path(), seen, may_ask)
   } else {
-    review(file, list_stamp, text, path, Snapshot { bytes: contents }, may_ask)
+    review(file, tried, list_stamp, text, path, Snapshot { bytes: contents }, may_ask)
   }
 }
 

@@ -656,3 +656,103 @@ test "a list with only some counts, or with tokens that look alike, is shown as 
       == CommandResult { stdout: "{top}\n{rows.join("\n")}\n" }
   })
 }
+
+// ## The sample
+
+const saw_the_tag = "he saw the <p> tag then the end\n"
+
+// `five_printed`, or part of it, with the comments that `saw_the_tag` gives.
+fn with_uses(text: Str) -> Text {
+  text
+    .replace(" 90\n", " 90  # used 4, as in ␣the\n")
+    .replace(" 80\n", " 80  # used 4, as in ␣the\n")
+    .replace(" 70\n", " 70  # used 3, as in ␣the\n")
+    .replace(" 60\n", " 60  # unused\n")
+    .replace(" 50\n", " 50  # unused\n")
+}
+
+fn with_five_and_sample(scene: fn()) {
+  with_tool(() => {
+    write_file("merges.txt", five)
+    write_file("a.txt", saw_the_tag)
+    scene()
+  })
+}
+
+test "with a sample, each merge's line says how it's used" with scenarios {
+  with_five_and_sample(() => {
+    expect run_command("merges.txt --sample a.txt --print")
+      == CommandResult { stdout: with_uses(five_printed) }
+    expect run_command("EDITOR=copy:opened merges.txt --sample a.txt -o new").exit_code == 0
+    expect read_file("opened") == with_uses(five_printed) and read_file("new") == five
+  })
+}
+
+test "each file of the sample is split into words by itself" with scenarios {
+  with_tool(() => {
+    write_file("in", "' s\n' S\nĠ Ġ\nĊ Ċ\nĠ a\na 1\nÃ ©\nf Ã©\nÂ ²\n1 Â²\nx y\n- -\n-- -\n")
+    write_file("a.txt", "it's IT'S   a1 café\n\n\na 1² ----- x")
+    write_file("b.txt", "y\n\n")
+    printed = run_command("in --sample a.txt --sample b.txt --print")
+    expect printed.exit_code == 0
+      and printed.stdout.lines()[8..] == [
+        "     0  '                 s                         -  # used 1, as in 's",
+        "     1  '                 S                         -  # unused",
+        "     2  ␣                 ␣                         -  # used 1, as in ␣␣",
+        `     3  \n                \n                        -  # used 2, as in \n\n`,
+        "     4  ␣                 a                         -  # used 1, as in ␣a",
+        "     5  a                 1                         -  # unused",
+        `     6  \xc3              \xa9                      -  # used 1, as in ␣café`,
+        "     7  f                 é                         -  # used 1, as in ␣café",
+        `     8  \xc2              \xb2                      -  # used 1, as in ␣1²`,
+        "     9  1                 ²                         -  # used 1, as in ␣1²",
+        "    10  x                 y                         -  # unused",
+        "    11  -                 -                         -  # used 2, as in ␣-----",
+        "    12  --                -                         -  # used 1, as in ␣-----",
+      ]
+  })
+}
+
+test "an empty sample uses no merge, and a file that's named twice counts twice" with scenarios {
+  with_five_and_sample(() => {
+    expect run_command("merges.txt --sample empty --print").stdout.count("  # unused\n") == 5
+    write_file("many", "he,".repeat(600))
+    expect run_command("merges.txt --sample many --sample many --print").stdout
+      .contains(" 80  # used 1,200, as in he\n")
+  })
+}
+
+test "a sample that can't be read is refused before the editor opens" with scenarios {
+  name = each("gone.txt", "temp")
+  options = each("--print", "", "--resume pruned")
+  with_five_and_sample(() => {
+    ended = run_command("EDITOR=close merges.txt --sample a.txt --sample {name} {options}")
+    expect (ended.exit_code, ended.stdout) == (2, "") and ended.stderr.contains(name)
+    expect read_file("closed") is none
+  })
+}
+
+test "a draft opens as it was saved, and `e` brings a line back with its comment" with scenarios {
+  draft = five_printed.replace("     1  h                 e                        80\n", "")
+  with_five_and_sample(() => {
+    write_file("draft", draft)
+    running = start_on_terminal("EDITOR=copy:opened merges.txt --resume draft --sample a.txt")
+    expect read_file("opened") == draft
+
+    scenarios.remove_file("a.txt")  // It isn't read again.
+    answer(running, "e")
+    expect read_file("opened") == commenting([1]).replace(" 80\n", " 80  # used 4, as in ␣the\n")
+  })
+}
+
+test "the same edit writes the same bytes with a sample or without" with scenarios {
+  deleted = each(0..32)
+  text = commenting([0, 1, 2, 3, 4].filter(rank => (deleted >> rank) & 1 == 1))
+  with_five_and_sample(() => {
+    write_file("plain", text)
+    write_file("informed", with_uses(text))
+    expect run_command("EDITOR=type:plain merges.txt -o without").exit_code == 0
+    expect run_command("EDITOR=type:informed merges.txt --sample a.txt -o with").exit_code == 0
+    expect read_file("with") == read_file("without")
+  })
+}

@@ -4,6 +4,7 @@ part proofs/reopening
 import ./listing { is_remark }
 import ./merges { Merge, MergeList }
 import ./plain_text { is_one_line }
+import ./trial { Trial }
 import ./verdict { only_adds_remarks, own_lines, own_part, saved_lines }
 
 const byte_order_mark = "\u{feff}"
@@ -12,20 +13,20 @@ const line_breaks = ascii_set("\r\n")
 data Line { text: Str, ending: Str }
 
 // Going back loses no work: saving the reopened text as it is has the same outcome.
-pub proof fn going_back_changes_nothing(saved: Str, list: MergeList) {
-  claim if with_deleted_merges(saved, list.merges) returns again {
+pub proof fn going_back_changes_nothing(saved: Str, list: MergeList, tried: Trial?) {
+  claim if with_deleted_merges(saved, list.merges, tried) returns again {
     if verdict.judge(saved, list) is :accepted(outcome) {
       verdict.judge(again, list) == :accepted(outcome)
     }
   }
 
-  if with_deleted_merges(saved, list.merges) returns again {
+  if with_deleted_merges(saved, list.merges, tried) returns again {
     verdict.remarks_change_nothing(saved, again, list)
   }
 }
 
 // Returns an accepted text with each merge that it has no line for brought back as a comment.
-pub fn with_deleted_merges(saved: Str, merges: [Merge]) -> Text {
+pub fn with_deleted_merges(saved: Str, merges: [Merge], tried: Trial? = none) -> Text {
   claim only_adds_remarks(own_lines(saved_lines(result)), own_lines(saved_lines(saved)))
 
   lines = without_refusals(lines_of(saved.trim_prefix(byte_order_mark)))
@@ -41,7 +42,7 @@ pub fn with_deleted_merges(saved: Str, merges: [Merge]) -> Text {
       invariant is_between_lines(text)
       invariant only_adds_remarks(content(text), content_of(lines[..gap]))
 
-      comment = "#{listing.row(listing.fields(rank, merges[rank]))}"
+      comment = "#{listing.line_for(rank, merges[rank], tried)}"
       proof comment_is_remark(content(text), content_of(lines[..gap]), comment)
       add_line(edit text, Line { text: comment, ending })
     }

@@ -1,0 +1,64 @@
+// Tries a merge list on the user's sample of text.
+import ./merges { Merge }
+import ./plain_text { is_word }
+import ./spelling
+import ./tokenizer { Tokenizer }
+import ./words
+
+pub type Word = List<u8> where it.size > 0
+
+// How often each word occurs.
+pub data Sample { counts: Map<Word, Int> = Map() }
+
+pub fn Sample.add(edit self, text: [u8]) {
+  for word in words.split(text) { @counts.increment(word) }
+}
+
+// How often a merge was used, and the word that gave most of those uses, spelled as a token is. One
+// long word can be the example for thousands of merges, so they share it.
+pub type Use { pub readonly count: Int, pub readonly example: Frozen<Text> }
+  claim is_word(@example)
+
+pub type Trial {
+  pub readonly uses: List<Use?>,  // One for each merge, which is none if it's unused.
+}
+
+// A merge's uses so far, and the word that has given most of them.
+data Tally { count: Int = 0, best_count: Int = 0, best_word: [u8] = [] }
+
+fn Tally.add(edit self, word: [u8], count: Int) {
+  from word
+
+  @count += count
+  if count > @best_count or (count == @best_count and word < @best_word) {
+    @best_count = count
+    @best_word = word
+  }
+}
+
+pub fn run(sample: Sample, merges: [Merge]) -> Trial {
+  rules = Tokenizer(merges.map(merge => (merge.left, merge.right)))
+  var tallies = List.filled(merges.size, Tally {})
+  for word, count in sample.counts {
+    for joins in rules.apply(word).joins.sorted().chunks_by(rank => rank) {
+      tallies[joins[0]].add(word, joins.size * count)
+    }
+  }
+
+  Trial { uses: uses_in(tallies) }
+}
+
+fn uses_in(tallies: [Tally]) -> List<Use?> {
+  var uses = List<Use?>(), examples = Map<List<u8>, Frozen<Text>>()
+  for tally in tallies {
+    word = tally.best_word
+    if word.is_empty() {
+      uses.push(none)
+    } else {
+      example = examples.get_or_insert_by(word, () => Frozen.of(spelling.readable(word)))
+      uses.push(Use { count: tally.count, example })
+    }
+  }
+
+  uses
+}
