@@ -5,6 +5,7 @@ import file_changes { Snapshot }
 import io
 import user
 import ./cascade { Outcome }
+import ./effect
 import ./listing { is_listing_of }
 import ./merge_file { MergeFile, is_file_of }
 import ./merges { MergeList }
@@ -273,11 +274,18 @@ fn page(text: Str) {
   }
 }
 
-fn show_report(list: MergeList, outcome: Outcome) {
+fn report_on(list: MergeList, outcome: Outcome, tried: Trial?) -> Text {
+  proved require has_causes(list.merges, outcome.fates)
+
+  before = tried else return report.render(list.merges, outcome)
+  report.render(list.merges, outcome, effect.of(before, outcome))
+}
+
+fn show_report(list: MergeList, outcome: Outcome, tried: Trial?) {
   proved require has_causes(list.merges, outcome.fates)
   claim if succeeds { user.any_pager returned _ }
 
-  page(report.render(list.merges, outcome))
+  page(report_on(list, outcome, tried))
 }
 
 fn edit_until_confirmed(
@@ -295,7 +303,7 @@ fn edit_until_confirmed(
     }
 
     outcome = edit_until_accepted(list, edit work)
-    show_report(list, outcome)
+    show_report(list, outcome, tried)
     if not may_ask or outcome.survivors.merges == list.merges { return outcome }
 
     match question.ask(outcome.survivors.merges.size, target) {

@@ -756,3 +756,21 @@ test "the same edit writes the same bytes with a sample or without" with scenari
     expect read_file("with") == read_file("without")
   })
 }
+
+fn totals_in(report: Str?) -> Text { (report else panic("there was no report")).lines()[1] }
+
+test "each report counts the sample's tokens afresh, and its after is the new list's before"
+    with scenarios {
+  with_five_and_sample(() => {
+    write_file("next", commenting([1, 3]))
+    running = start_on_terminal("EDITOR=type:next merges.txt --sample a.txt")
+    expect totals_in(read_file("paged")) == "Tokens in the sample: 21 before, 28 after (+33.3%)."
+    go_back(running, commenting([2]))
+    expect totals_in(read_file("paged")) == "Tokens in the sample: 21 before, 24 after (+14.3%)."
+    answer(running, "y")
+    expect totals_in(run_command("EDITOR=quit merges.txt --sample a.txt").stdout)
+      == "Tokens in the sample: 24 before, 24 after (+0.0%)."
+    expect totals_in(run_command("EDITOR=quit merges.txt --sample empty").stdout)
+      == "Tokens in the sample: 0 before, 0 after (+0.0%)."
+  })
+}

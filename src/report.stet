@@ -1,5 +1,6 @@
-// Tells the user which merges go, and why.
+// Tells the user which merges go and why, and what that does to the sample.
 import ./cascade { Fate, Outcome }
+import ./effect { Effect }
 import ./listing
 import ./merges { Merge, Token }
 import ./plain_text { add_line, is_at_line_start, is_one_line }
@@ -155,7 +156,21 @@ fn add_section(edit report: Text, title: Str, rows: [Text]) {
   }
 }
 
-pub fn render(merges: [Merge], outcome: Outcome) -> Text {
+fn percent_change(before: Int, after: Int) -> Text {
+  if before == 0 { return "+0.0%" }  // The sample is empty.
+
+  tenths = (after - before).abs().mul_div(1000, before, :half_up) else panic("it fits in memory")
+  sign = if after < before { "-" } else { "+" }
+  "{sign}{(tenths / 10).with_commas()}.{tenths % 10}%"
+}
+
+fn totals_line(found: Effect) -> Text {
+  (before, after) = (found.tokens_before, found.tokens_after)
+  "Tokens in the sample: {before.with_commas()} before, {after.with_commas()} after "
+    + "({percent_change(before, after)})."
+}
+
+pub fn render(merges: [Merge], outcome: Outcome, on_sample: Effect? = none) -> Text {
   proved require has_causes(merges, outcome.fates)
   claim is_report_of(result, merges, outcome.fates)
 
@@ -213,6 +228,7 @@ pub fn render(merges: [Merge], outcome: Outcome) -> Text {
 
   var report = ""
   add_line(edit report, summary)
+  if on_sample is some(found) { add_line(edit report, totals_line(found)) }
   add_section(edit report, deleted_title, deleted)
   add_section(edit report, removed_title, removed)
   report

@@ -40,3 +40,12 @@ test "a reason names the first maker of a part that has lost both" {
     "     4  abc               abc                      96  built on abc from removed merge 2",
   ]
 }
+
+test "the percentage rounds halves away from zero, and its sign is that of the change" {
+  expect percent_change(18, 20) == "+11.1%" and percent_change(11, 9) == "-18.2%"
+  expect percent_change(2000, 2001) == "+0.1%" and percent_change(2000, 1999) == "-0.1%"
+  expect percent_change(2001, 2002) == "+0.0%" and percent_change(2001, 2000) == "-0.0%"
+  expect percent_change(16, 17) == "+6.3%" and percent_change(16, 15) == "-6.3%"
+  expect percent_change(7, 7) == "+0.0%" and percent_change(0, 0) == "+0.0%"
+  expect percent_change(1, 16) == "+1,500.0%"
+}

@@ -20,6 +20,8 @@ pub type Use { pub readonly count: Int, pub readonly example: Frozen<Text> }
   claim is_word(@example)
 
 pub type Trial {
+  pub readonly sample: read Sample,
+  pub readonly token_count: Int,
   pub readonly uses: List<Use?>,  // One for each merge, which is none if it's unused.
 }
 
@@ -38,14 +40,16 @@ fn Tally.add(edit self, word: [u8], count: Int) {
 
 pub fn run(sample: Sample, merges: [Merge]) -> Trial {
   rules = Tokenizer(merges.map(merge => (merge.left, merge.right)))
-  var tallies = List.filled(merges.size, Tally {})
+  var tallies = List.filled(merges.size, Tally {}), token_count = 0
   for word, count in sample.counts {
-    for joins in rules.apply(word).joins.sorted().chunks_by(rank => rank) {
+    done = rules.apply(word)
+    token_count += done.tokens.size * count
+    for joins in done.joins.sorted().chunks_by(rank => rank) {
       tallies[joins[0]].add(word, joins.size * count)
     }
   }
 
-  Trial { uses: uses_in(tallies) }
+  Trial { sample, token_count, uses: uses_in(tallies) }
 }
 
 fn uses_in(tallies: [Tally]) -> List<Use?> {
