@@ -10,6 +10,7 @@ pub type Fate =
 pub data Outcome {
   fates: List<Fate>,  // One for each rank in the old list.
   survivors: MergeList,
+  old_ranks: List<Size>,  // The rank that each survivor had in the old list.
 }
 
 // Each line names a merge, and no two lines name the same one.
@@ -68,6 +69,7 @@ pub fn run(list: MergeList, order: [Size]) -> Outcome {
   // The survivors are unchanged, and in the user's order.
   claim result.survivors.merges
     == order.filter(rank => result.fates[rank] == :kept).map(rank => list.merges[rank])
+  claim result.old_ranks == order.filter(rank => result.fates[rank] == :kept)
 
   var fates = List.filled(list.merges.size, Fate.deleted)
   var survivors = List<Merge>(), made = Set<Token>()
@@ -102,7 +104,8 @@ pub fn run(list: MergeList, order: [Size]) -> Outcome {
     prove order[..at + 1] == order[..at] + [rank]
   }
 
-  Outcome { fates, survivors: MergeList.proved(survivors) }
+  old_ranks = order.filter(rank => fates[rank] == :kept)
+  Outcome { fates, survivors: MergeList.proved(survivors), old_ranks }
 }
 
 fn missing_parts(merge: Merge, made: Set<Token>) -> List<Token> {

@@ -278,7 +278,8 @@ fn report_on(list: MergeList, outcome: Outcome, tried: Trial?) -> Text {
   proved require has_causes(list.merges, outcome.fates)
 
   before = tried else return report.render(list.merges, outcome)
-  report.render(list.merges, outcome, effect.of(before, outcome))
+  after = trial.run(before.sample, outcome.survivors.merges)
+  report.render(list.merges, outcome, effect.of(before, after, outcome))
 }
 
 fn show_report(list: MergeList, outcome: Outcome, tried: Trial?) {

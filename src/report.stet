@@ -1,14 +1,16 @@
 // Tells the user which merges go and why, and what that does to the sample.
 import ./cascade { Fate, Outcome }
-import ./effect { Effect }
+import ./effect { Change, Effect, IdleMerge }
 import ./listing
 import ./merges { Merge, Token }
 import ./plain_text { add_line, is_at_line_start, is_one_line }
 import ./review { has_causes }
 import ./spelling
+import ./trial { Split }
 
 const deleted_title = "Deleted by you:"
 const removed_title = "Removed by the cascade:"
+const idle_title = "Kept, but no longer used:"
 
 // ## What a true report says
 
@@ -170,6 +172,31 @@ fn totals_line(found: Effect) -> Text {
     + "({percent_change(before, after)})."
 }
 
+fn idle_line(merges: [Merge], idle: IdleMerge) -> Text {
+  row = listing.row(listing.fields(idle.rank, merges[idle.rank]))
+  "{row}  was used {idle.uses_before.with_commas()}"
+}
+
+fn spaced_tokens(split: Split) -> Text {
+  split.tokens.map(token => spelling.readable(token)).join(" ")
+}
+
+fn change_line(change: Change) -> Text {
+  count = change.before.count.with_commas().pad_start(9)
+  "{count}×  {spaced_tokens(change.before)}  ->  {spaced_tokens(change.after)}"
+}
+
+fn add_changes(edit report: Text, found: Effect) {
+  shown = found.largest_changes
+  if shown.is_empty() { return }
+  add_line(edit report, "")
+  add_line(
+    edit report,
+    "Words that split differently ({shown.size} of {found.change_count.with_commas()}):",
+  )
+  for change in shown { add_line(edit report, change_line(change)) }
+}
+
 pub fn render(merges: [Merge], outcome: Outcome, on_sample: Effect? = none) -> Text {
   proved require has_causes(merges, outcome.fates)
   claim is_report_of(result, merges, outcome.fates)
@@ -231,6 +258,11 @@ pub fn render(merges: [Merge], outcome: Outcome, on_sample: Effect? = none) -> T
   if on_sample is some(found) { add_line(edit report, totals_line(found)) }
   add_section(edit report, deleted_title, deleted)
   add_section(edit report, removed_title, removed)
+  if on_sample is some(found) {
+    add_section(edit report, idle_title, found.idle_merges.map(idle => idle_line(merges, idle)))
+    add_changes(edit report, found)
+  }
+
   report
 }
 

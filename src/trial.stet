@@ -19,10 +19,15 @@ pub fn Sample.add(edit self, text: [u8]) {
 pub type Use { pub readonly count: Int, pub readonly example: Frozen<Text> }
   claim is_word(@example)
 
+// One of the sample's words, how often it occurs, and its tokens.
+pub type Split { pub readonly word: [u8], pub readonly count: Int, pub readonly tokens: List<[u8]> }
+  claim @tokens.flat_map(token => token) == @word
+
 pub type Trial {
   pub readonly sample: read Sample,
   pub readonly token_count: Int,
-  pub readonly uses: List<Use?>,  // One for each merge, which is none if it's unused.
+  pub readonly splits: List<Split>,  // One for each distinct word, in the sample's order.
+  pub readonly uses: List<Use?>,     // One for each merge, which is none if it's unused.
 }
 
 // A merge's uses so far, and the word that has given most of them.
@@ -40,16 +45,17 @@ fn Tally.add(edit self, word: [u8], count: Int) {
 
 pub fn run(sample: Sample, merges: [Merge]) -> Trial {
   rules = Tokenizer(merges.map(merge => (merge.left, merge.right)))
-  var tallies = List.filled(merges.size, Tally {}), token_count = 0
+  var tallies = List.filled(merges.size, Tally {}), splits = List<Split>()
   for word, count in sample.counts {
     done = rules.apply(word)
-    token_count += done.tokens.size * count
+    splits.push(Split { word, count, tokens: take done.tokens })
     for joins in done.joins.sorted().chunks_by(rank => rank) {
       tallies[joins[0]].add(word, joins.size * count)
     }
   }
 
-  Trial { sample, token_count, uses: uses_in(tallies) }
+  token_count = splits.sum(split => split.tokens.size * split.count)
+  Trial { sample, token_count, splits, uses: uses_in(tallies) }
 }
 
 fn uses_in(tallies: [Tally]) -> List<Use?> {
