@@ -241,10 +241,10 @@ fn edit_until_accepted(list: MergeList, edit work: Work) -> Outcome {
   claim if succeeds { has_causes(list.merges, result.fates) }
 
   // It never ends without having given the editor the text of its last refusal.
-  claim not (last verdict.judge returned :refused(marked) and not open_editor(marked) called)
+  claim not (last verdict.judge returned :refused(marked, _) and not open_editor(marked) called)
 
   loop {
-    invariant not (last verdict.judge returned :refused(marked) and marked != work.text)
+    invariant not (last verdict.judge returned :refused(marked, _) and marked != work.text)
     invariant if user.any_editor called {
       last user.any_editor returned :saved(saved) and is_refusal_of(saved, list.merges, work.text)
     } else {
@@ -256,7 +256,7 @@ fn edit_until_accepted(list: MergeList, edit work: Work) -> Outcome {
     match verdict.judge(work.text, list) {
       :accepted(outcome) => return outcome
       :canceled => fail not_saved("the text is empty, so nothing was written")
-      :refused(marked) => work.keep(marked)
+      :refused(marked, _) => work.keep(marked)
     }
 
     // Without this, an editor that returns at once would be opened forever.

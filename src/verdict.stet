@@ -12,7 +12,9 @@ import ./spelling
 
 pub type Verdict =
   | accepted(Outcome)
-  | refused(Text)  // The user's text, with a comment on each line that's at fault.
+  // The user's text, with a comment on each line that's at fault, and the first of those lines.
+  // That's counted in the text as it was saved, with any comments from an earlier refusal.
+  | refused(marked: Text, first: Complaint)
   | canceled
 
 const spaces = ascii_set(" \t\n\r\u{c}")
@@ -96,9 +98,9 @@ pub fn judge(saved: Str, list: MergeList) -> Verdict {
   // Only a blank text cancels, and any other is accepted unless one of its lines is at fault.
   spec own = own_lines(saved_lines(saved))
   claim (result is :canceled) == is_blank(own)
-  claim (result is :refused(_))
+  claim (result is :refused(_, _))
     == (not is_blank(own) and any at in 0..own.size { is_faulty(own, at, list.merges) })
-  claim if result is :refused(marked) { is_refusal_of(saved, list.merges, marked) }
+  claim if result is :refused(marked, _) { is_refusal_of(saved, list.merges, marked) }
 
   // The text that we write, saved as it is, gives the same list.
   claim if is_listing_of(saved.line_list(), list.merges) {
@@ -106,11 +108,12 @@ pub fn judge(saved: Str, list: MergeList) -> Verdict {
   }
 
   proof if is_listing_of(saved.line_list(), list.merges) { listing_is_unedited(saved, list.merges) }
-  text = without_refusals(lines_in(saved))
+  lines = lines_in(saved)
+  text = without_refusals(lines)
   if text.all(line => line.is_blank()) { return :canceled }
 
   edited = listing.read_edit(text, list.merges) catch complaints {
-    return :refused(with_refusals(text, complaints.lines))
+    return :refused(with_refusals(text, complaints.lines), first_of(complaints.lines, lines))
   }
 
   prove every at in 0..text.size {
@@ -127,7 +130,7 @@ pub fn judge(saved: Str, list: MergeList) -> Verdict {
 
     prove every at in 0..text.size { is_faulty(text, at, list.merges) == is_named(complaints, at) }
     prove is_named(complaints, complaints[0].line)
-    return :refused(with_refusals(text, complaints))
+    return :refused(with_refusals(text, complaints), first_of(complaints, lines))
   }
 
   proof own_lines_keep_ranks(saved_lines(saved), list.merges)
@@ -148,13 +151,33 @@ fn without_refusals(lines: [Str]) -> List<Str> {
 
   var cleaned = List<Str>()
   for line in lines {
-    (before, refusal) = line.cut_text(marker)
-    own = before.trim_end()
-    prove own == own_part(line)
-    if refusal is none or not own.is_empty() { cleaned.push(own) }
+    if without_refusal(line) is some(own) { cleaned.push(own) }
   }
 
   cleaned
+}
+
+// Returns none if the whole line is ours.
+fn without_refusal(line: Str) -> Str? {
+  claim (result is none) == is_only_ours(line)
+  claim if result is some(own) { own == own_part(line) }
+
+  (before, refusal) = line.cut_text(marker)
+  own = before.trim_end()
+  if refusal is none or not own.is_empty() { own } else { none }
+}
+
+// The complaints count only the user's own lines, and the result counts all that were saved.
+fn first_of(complaints: [Complaint], lines: [Str]) -> Complaint {
+  first = complaints.min_by(complaint => complaint.line) else panic("a refusal has a complaint")
+  var own_above = 0
+  for index, line in lines {
+    if without_refusal(line) is none { continue }
+    if own_above == first.line { return Complaint { ..first, line: index } }
+    own_above += 1
+  }
+
+  panic("a complaint is about one of the lines")
 }
 
 spec fn is_named(complaints: [Complaint], at: Int) -> Bool {

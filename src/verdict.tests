@@ -3,7 +3,7 @@ import ./samples { list_of }
 fn sample() -> MergeList { list_of("a b, ab c, c d") }
 
 fn refusal_of(saved: Str) -> Text {
-  :refused(text) = judge(saved, sample()) else panic("the text wasn't refused")
+  :refused(text, _) = judge(saved, sample()) else panic("the text wasn't refused")
   text
 }
 
@@ -61,7 +61,7 @@ test "a text that's saved with carriage returns for line endings keeps its merge
 }
 
 test "the top comment points to the first of several misplaced lines" {
-  :refused(text) = judge("# mine\n1 ab c 99\n\n2 ab d 98\n0 a b 100", list_of("a b, ab c, ab d"))
+  :refused(text, _) = judge("# mine\n1 ab c 99\n\n2 ab d 98\n0 a b 100", list_of("a b, ab c, ab d"))
     else panic("the text wasn't refused")
   expect text.lines() == [
     "# REFUSED because of 2 marked lines, starting at line 3. Mend the text, or quit to give up.",
@@ -71,4 +71,16 @@ test "the top comment points to the first of several misplaced lines" {
     "2 ab d 98  # REFUSED because it's above merge 0, which makes its part ab",
     "0 a b 100",
   ]
+}
+
+test "the first line at fault is counted in the text as it was saved" {
+  (saved, line) = each(
+    ("1 ab c 99\n0 a b 100", 0),
+    ("\u{feff}# mine\r\n\r2 c d 98\n1 ab c 99\n0 a b 100", 3),
+    ("1 ab c 99\n0 a b 100\noops\noops", 2),
+    (refusal_of("2 c d 98\n1 ab c 99\n0 a b 100")[..], 2),
+    ("{marker} a\n0 a b 100  {marker} b\n {marker} c\noops\n{marker} d", 3),
+  )
+
+  expect judge(saved, sample()) is :refused(_, first) and first.line == line
 }
