@@ -25,8 +25,9 @@ data Options {
   resume: cli.File?,        // start from the text in FILE, which an unfinished run left
   samples: List<cli.File>,  // try the list on the text in FILE, and show what the edit does to it
   print: Bool,              // print the text to edit, and change nothing
+  report: Bool,             // print the report that the text would get as it is, and change nothing
   yes: Bool,                // write the new list after the report, without asking
-}
+} where not (print and report), "--print and --report can't be used together"
 
 Options is cli.Cli {
   list as "LIST", out as "-o --out FILE", resume as "--resume FILE", samples as "--sample FILE"
@@ -74,6 +75,10 @@ spec fn is_unattended() -> Bool {
     or question.can_ask returned false
 }
 
+spec fn is_report_only() -> Bool {
+  any cli.read<Options>(_, _, _, _, _) returned options { options.report }
+}
+
 // The question gives the size of that list, and names the file that it would go to.
 claim before question.ask(count, _) {
   last show_report(_, outcome) returned _ and count == outcome.survivors.merges.size
@@ -108,7 +113,7 @@ spec fn is_reopening(saved: Str, list: MergeList, opened: Str) -> Bool {
 
 // A run can be stopped at any time, so nothing is done with a saved text until it has been put in a
 // draft, and that stays until the list has been written.
-claim before verdict.judge(saved, _) { save_draft(text: saved) called }
+claim before verdict.judge(saved, _) { save_draft(text: saved) called or is_report_only() }
 claim before Snapshot.replace_if_unchanged(_, _, _) { not remove_draft called }
 
 // One list is read, from the file that the command line names.
@@ -405,12 +410,28 @@ fn check_target(target: Path) {
   }
 }
 
+fn print_text(text: Str) {
+  io.with_stdout(add => add(text)) catch e { fail not_saved("the output is incomplete: {e}") }
+}
+
+// `source` is the file that the text came from.
+fn print_report(list: MergeList, tried: Trial?, text: Str, source: Path) {
+  match verdict.judge(text, list) {
+    :accepted(outcome) => print_text(report_on(list, outcome, tried))
+    :canceled => fail not_saved("{source.display()} is empty, so there's no report")
+    :refused(_, first) => fail not_saved(
+      "{source.display()}:{first.line + 1}: the line is refused because {first.reason}"
+    )
+  }
+}
+
 fn run(options: Options) {
-  if not options.print { check_target((options.out else options.list).path()) }
+  may_write = not (options.print or options.report)
+  if may_write { check_target((options.out else options.list).path()) }
 
   // --out may name the list itself. If this came after the list was read, a change between the two
   // would be overwritten.
-  seen_out: Snapshot? = if options.out is some(out) and not options.print {
+  seen_out: Snapshot? = if options.out is some(out) and may_write {
     file_changes.snapshot(out.path()) catch e { fail cannot_start(e.unquoted()) }
   } else {
     none
@@ -425,12 +446,15 @@ fn run(options: Options) {
   text = if options.resume is some(draft) {
     resumed_text(draft.path(), list_stamp)
   } else {
-    listing.render(list_stamp, file.list.merges, tried)
+    // The sample's comments can be very long, and make no difference to a report.
+    listing.render(list_stamp, file.list.merges, if options.report { none } else { tried })
   }
 
   may_ask = not options.yes and question.can_ask()
   if options.print {
-    io.with_stdout(add => add(text)) catch e { fail not_saved("the output is incomplete: {e}") }
+    print_text(text)
+  } else if options.report {
+    print_report(file.list, tried, text, (options.resume else options.list).path())
   } else if options.out is some(out) and seen_out is some(seen) {
     review(file, tried, list_stamp, text, out.path(), seen, may_ask)
   } else {

@@ -774,3 +774,195 @@ test "each report counts the sample's tokens afresh, and its after is the new li
       == "Tokens in the sample: 0 before, 0 after (+0.0%)."
   })
 }
+
+// ## Trying a draft
+
+fn report_for(list: Str, draft: Str, text: Str) -> Text {
+  write_file("merges.txt", list)
+  write_file("draft.txt", "{stamp.of(list)}\n{draft}")
+  write_file("a.txt", text)
+  ended = run_command("merges.txt --resume draft.txt --sample a.txt --report")
+  expect (ended.exit_code, ended.stderr) == (0, "")
+  ended.stdout
+}
+
+test "--report shows what a deletion does to the sample" with scenarios {
+  draft = """
+         0  ␣                 t                        90  # used 4, as in ␣the
+         2  ␣t                he                       70  # used 3, as in ␣the
+         4  <p                >                        50  # unused
+
+    """
+
+  expected = """
+    5 merges: 2 deleted, 2 removed by the cascade, 1 kept in the same order.
+    Tokens in the sample: 21 before, 28 after (+33.3%).
+
+    Deleted by you:
+    # rank  left              right                 fired
+         1  h                 e                        80
+         3  <                 p                        60
+
+    Removed by the cascade:
+    # rank  left              right                 fired
+         2  ␣t                he                       70  built on he from deleted merge 1
+         4  <p                >                        50  built on <p from deleted merge 3
+
+    Words that split differently (3 of 3):
+            2×  ␣the  ->  ␣t h e
+            1×  ␣the n  ->  ␣t h e n
+            1×  he  ->  h e
+
+    """
+
+  with_tool(() => { expect report_for(five, draft, saw_the_tag) == expected })
+}
+
+test "--report shows what a reordering does to the sample" with scenarios {
+  draft = """
+         2  n                 g                        30
+         0  i                 n                        90
+         1  in                g                        70
+         3  ␣                 s                        20
+
+    """
+
+  expected = """
+    4 merges: 0 deleted, 0 removed by the cascade, 4 kept in a new order.
+    Tokens in the sample: 18 before, 20 after (+11.1%).
+
+    Kept, but no longer used:
+    # rank  left              right                 fired
+         1  in                g                        70  was used 2
+
+    Words that split differently (1 of 1):
+            2×  ␣s ing  ->  ␣s i ng
+
+    """
+
+  with_tool(() => {
+    expect report_for("i n 90\nin g 70\nn g 30\nĠ s 20\n", draft, "in a song we sing and sing\n")
+      == expected
+  })
+}
+
+test "--report shows a reordering that saves tokens" with scenarios {
+  draft = """
+         1  a                 b                         8  # unused
+         0  b                 c                         9  # used 4, as in ␣abc
+         2  c                 d                         7  # unused
+         3  ab                cd                        6  # unused
+         4  a                 bc                        5  # used 3, as in ␣abc
+         5  ab                c                         4  # unused
+
+    """
+
+  expected = """
+    6 merges: 0 deleted, 0 removed by the cascade, 6 kept in a new order.
+    Tokens in the sample: 11 before, 9 after (-18.2%).
+
+    Kept, but no longer used:
+    # rank  left              right                 fired
+         4  a                 bc                        5  was used 3
+
+    Words that split differently (2 of 2):
+            1×  ␣ abc d  ->  ␣ abcd
+            1×  abc d  ->  abcd
+
+    """
+
+  with_tool(() => {
+    expect report_for(
+      "b c 9\na b 8\nc d 7\nab cd 6\na bc 5\nab c 4\n",
+      draft,
+      "abcd abc abcd bcd\n",
+    ) == expected
+  })
+}
+
+test "--report shows only the 20 words that gain or lose most" with scenarios {
+  endings = "zyxwvutsrqponmlkjihgfedc".char_list().map(letter => "ab{letter}\n").join("")
+  text = "ab\n".repeat(1200) + endings + "abab\nabz\n"
+  expected = """
+    1 merge: 1 deleted, 0 removed by the cascade, 0 kept in the same order.
+    Tokens in the sample: 2,478 before, 3,705 after (+49.5%).
+
+    Deleted by you:
+    # rank  left              right                 fired
+         0  a                 b                         9
+
+    Words that split differently (20 of 26):
+        1,200×  ab  ->  a b
+            1×  ab ab  ->  a b a b
+            2×  ab z  ->  a b z
+            1×  ab c  ->  a b c
+            1×  ab d  ->  a b d
+            1×  ab e  ->  a b e
+            1×  ab f  ->  a b f
+            1×  ab g  ->  a b g
+            1×  ab h  ->  a b h
+            1×  ab i  ->  a b i
+            1×  ab j  ->  a b j
+            1×  ab k  ->  a b k
+            1×  ab l  ->  a b l
+            1×  ab m  ->  a b m
+            1×  ab n  ->  a b n
+            1×  ab o  ->  a b o
+            1×  ab p  ->  a b p
+            1×  ab q  ->  a b q
+            1×  ab r  ->  a b r
+            1×  ab s  ->  a b s
+
+    """
+
+  with_tool(() => { expect report_for("a b 9\n", "", text) == expected })
+}
+
+test "--report prints what saving the text would page, and does nothing else" with scenarios {
+  options = each("", "--resume pruned") + each("", " --sample misordered")
+  target = each("", "-o new", "-o temp")
+  with_tool(() => {
+    running = start_command(
+      "EDITOR=close PAGER=saving-pager merges.txt --report {options} {target}",
+      has_terminal: true,
+    )
+
+    expect running.wait_for_exit(1s) == 0 and times_asked(running) == 0
+    expect ["closed", "paged", "new"].all(name => read_file(name) is none) and temp_files() == []
+    expect read_file("merges.txt") == sample and read_file("pruned") == pruned
+
+    printed = run_command("merges.txt --report {options} {target}")
+    expect start_on_terminal("EDITOR=quit merges.txt --yes {options}").exit_code() == 0
+    expect printed.stdout == read_file("paged")
+  })
+}
+
+test "--report names a refused draft's first line at fault, and fails on a blank one"
+    with scenarios {
+  lines = five_printed.lines()
+  swapped = [0, 8, 10, 9, 11, 12].map(at => "{lines[at]}\n").join("")
+  (draft, message) = each(
+    (
+      swapped,
+      "draft.txt:3: the line is refused because it's above merge 1, which makes its part he",
+    ),
+    ("# REFUSED because of line 4.\n{swapped}", "draft.txt:4: "),
+    (" \n\n", "draft.txt is empty"),
+  )
+
+  with_five_and_sample(() => {
+    write_file("draft.txt", draft)
+    ended = run_command("merges.txt --resume draft.txt --report")
+    expect (ended.exit_code, ended.stdout) == (1, "")
+    expect ended.stderr.starts_with("merge-review: {message}") and temp_files() == []
+  })
+}
+
+test "--report can't be used with --print, or on another list's draft" with scenarios {
+  options = each("--print", "--resume stale")
+  with_five_and_sample(() => {
+    write_file("stale", as_draft(pruned))
+    ended = run_command("merges.txt --report {options}")
+    expect (ended.exit_code, ended.stdout) == (2, "")
+  })
+}
