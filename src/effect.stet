@@ -20,6 +20,8 @@ pub data Effect {
 
 // `before` is the trial of the list that was edited, and `after` that of its survivors.
 pub fn of(before: Trial, after: Trial, outcome: Outcome) -> Effect {
+  claim result.tokens_before == before.token_count and result.tokens_after == after.token_count
+
   var change_count = 0, largest = List<Change>()
   for index, split in before.splits {
     change = Change { before: split, after: after.splits[index] }

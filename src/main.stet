@@ -8,7 +8,7 @@ import ./cascade { Outcome }
 import ./effect
 import ./listing { is_listing_of }
 import ./merge_file { MergeFile, is_file_of }
-import ./merges { MergeList }
+import ./merges { Merge, MergeList }
 import ./question
 import ./reopening
 import ./report { is_report_of }
@@ -47,7 +47,11 @@ claim before Snapshot.replace_if_unchanged(_, _, written) {
         and is_file_of(written, outcome.survivors.merges)
         and (last user.any_editor returned :saved(saved)
           and is_outcome_of(saved, file.list.merges, outcome))
-        and (last page(shown) returned _ and is_report_of(shown, file.list.merges, outcome.fates))
+        and (last page(shown) returned _
+          and last report.render(original, reported, on_sample) returned _
+          and original == file.list.merges
+          and reported.survivors.merges == outcome.survivors.merges
+          and is_report_of(shown, file.list.merges, outcome.fates, on_sample))
     }
   }
 }
@@ -78,6 +82,37 @@ spec fn is_unattended() -> Bool {
 spec fn is_report_only() -> Bool {
   any cli.read<Options>(_, _, _, _, _) returned options { options.report }
 }
+
+// --report opens no editor or pager, asks nothing and writes no file.
+claim before user.any_editor(_, _, _) { not is_report_only() }
+claim before user.any_pager(_) { not is_report_only() }
+claim before question.ask(_, _) { not is_report_only() }
+claim before Snapshot.replace_if_unchanged(_, _, _) { not is_report_only() }
+claim before save_draft(_, _, _) { not is_report_only() }
+claim before remove_draft(_) { not is_report_only() }
+
+// A report is about the sample exactly when there is one. Its "before" then comes from trying the
+// original list, and its "after" from trying the survivors on the same words.
+claim before report.render(original, outcome, on_sample) {
+  (any cli.read<Options>(_, _, _, _, _) returned options {
+    (on_sample is none) == options.samples.is_empty()
+  })
+    and if on_sample is some(found) {
+      is_token_count(found.tokens_before, original)
+        and is_token_count(found.tokens_after, outcome.survivors.merges)
+    }
+}
+
+spec fn is_token_count(count: Int, list: [Merge]) -> Bool {
+  any read_sample(_) returned words {
+    any trial.run(sample, merges) returned tried {
+      identical(sample, words) and merges == list and tried.token_count == count
+    }
+  }
+}
+
+// The sample is read once, before the editor opens.
+claim before read_sample(_) { not read_sample called and not user.any_editor called }
 
 // The question gives the size of that list, and names the file that it would go to.
 claim before question.ask(count, _) {

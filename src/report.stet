@@ -11,6 +11,7 @@ import ./trial { Split }
 const deleted_title = "Deleted by you:"
 const removed_title = "Removed by the cascade:"
 const idle_title = "Kept, but no longer used:"
+const changes_title = "Words that split differently"
 
 // ## What a true report says
 
@@ -79,16 +80,52 @@ spec fn has_true_counts(summary: [u8], fates: [Fate]) -> Bool {
   )
 }
 
-// Whether it explains every merge that goes, and has nothing else below its summary but captions.
-pub spec fn is_report_of(report: [u8], merges: [Merge], fates: [Fate]) -> Bool {
+spec fn has_true_totals(line: [u8], found: Effect) -> Bool {
+  line.starts_with(
+    "Tokens in the sample: ".bytes
+      + decimal_with_commas(found.tokens_before)
+      + " before, "
+      + decimal_with_commas(found.tokens_after)
+      + " after ("
+  )
+}
+
+spec fn shows_idle(line: [u8], merges: [Merge], idle: IdleMerge) -> Bool {
+  idle.rank < merges.size and any end in 0..=line.size {
+    listing.shows(line[..end], idle.rank, merges[idle.rank])
+      and line[end..] == "  was used ".bytes + decimal_with_commas(idle.uses_before)
+  }
+}
+
+spec fn shown_tokens(split: Split) -> [u8] {
+  split.tokens.map(token => spelling.shown(token)).join(" ")
+}
+
+spec fn shows_change(line: [u8], change: Change) -> Bool {
+  line.ends_with("×  ".bytes + shown_tokens(change.before) + "  ->  " + shown_tokens(change.after))
+}
+
+spec fn is_about_sample(line: [u8], merges: [Merge], found: Effect) -> Bool {
+  has_true_totals(line, found)
+    or line == idle_title
+    or line.starts_with(changes_title)
+    or (any idle in found.idle_merges { shows_idle(line, merges, idle) })
+    or any change in found.largest_changes { shows_change(line, change) }
+}
+
+// Whether it explains every merge that goes, and has nothing else below its summary but captions
+// and what was found on the sample.
+pub spec fn is_report_of(report: [u8], merges: [Merge], fates: [Fate], on_sample: Effect?) -> Bool {
   lines = report.line_list()
   lines.size > 0
     and has_true_counts(lines[0], fates)
+    and (if on_sample is some(found) { lines.size > 1 and has_true_totals(lines[1], found) })
     and (every rank, fate in fates {
       fate == :kept or any line in lines { explains(line, merges, fates, rank) }
     })
     and every at in 1..lines.size {
       is_caption(lines[at])
+        or (on_sample is some(found) and is_about_sample(lines[at], merges, found))
         or any rank in 0..merges.size { explains(lines[at], merges, fates, rank) }
     }
 }
@@ -150,11 +187,18 @@ fn add_section(edit report: Text, title: Str, rows: [Text]) {
   add_line(edit report, "")
   add_line(edit report, title)
   add_line(edit report, listing.headings)
-  for at, row in rows {
-    invariant is_at_line_start(report)
-      and report.line_list() == (old report).line_list() + captions + rows[..at]
+  add_lines(edit report, rows)
+}
 
-    add_line(edit report, row)
+fn add_lines(edit report: Text, lines: [Text]) {
+  proved require is_at_line_start(report) and every line in lines { is_one_line(line) }
+  claim is_at_line_start(report) and report.line_list() == (old report).line_list() + lines
+
+  for at, line in lines {
+    invariant is_at_line_start(report)
+      and report.line_list() == (old report).line_list() + lines[..at]
+
+    add_line(edit report, line)
   }
 }
 
@@ -167,39 +211,50 @@ fn percent_change(before: Int, after: Int) -> Text {
 }
 
 fn totals_line(found: Effect) -> Text {
+  claim is_one_line(result) and has_true_totals(result, found)
+
   (before, after) = (found.tokens_before, found.tokens_after)
   "Tokens in the sample: {before.with_commas()} before, {after.with_commas()} after "
     + "({percent_change(before, after)})."
 }
 
 fn idle_line(merges: [Merge], idle: IdleMerge) -> Text {
+  claim is_one_line(result) and shows_idle(result, merges, idle)
+
   row = listing.row(listing.fields(idle.rank, merges[idle.rank]))
   "{row}  was used {idle.uses_before.with_commas()}"
 }
 
 fn spaced_tokens(split: Split) -> Text {
+  claim is_one_line(result) and result == shown_tokens(split)
+
   split.tokens.map(token => spelling.readable(token)).join(" ")
 }
 
 fn change_line(change: Change) -> Text {
+  claim is_one_line(result) and shows_change(result, change)
+
   count = change.before.count.with_commas().pad_start(9)
   "{count}×  {spaced_tokens(change.before)}  ->  {spaced_tokens(change.after)}"
 }
 
-fn add_changes(edit report: Text, found: Effect) {
+fn changes_section(found: Effect) -> List<Text> {
+  claim every line in result {
+    is_one_line(line)
+      and (line == ""
+        or line.starts_with(changes_title)
+        or any change in found.largest_changes { shows_change(line, change) })
+  }
+
   shown = found.largest_changes
-  if shown.is_empty() { return }
-  add_line(edit report, "")
-  add_line(
-    edit report,
-    "Words that split differently ({shown.size} of {found.change_count.with_commas()}):",
-  )
-  for change in shown { add_line(edit report, change_line(change)) }
+  if shown.is_empty() { return [] }
+  title = "{changes_title} ({shown.size} of {found.change_count.with_commas()}):"
+  ["", title] + shown.map(change => change_line(change))
 }
 
 pub fn render(merges: [Merge], outcome: Outcome, on_sample: Effect? = none) -> Text {
   proved require has_causes(merges, outcome.fates)
-  claim is_report_of(result, merges, outcome.fates)
+  claim is_report_of(result, merges, outcome.fates, on_sample)
 
   fates = outcome.fates
   kept_makers = first_makers(merges, fates, is_kept: true)
@@ -258,12 +313,33 @@ pub fn render(merges: [Merge], outcome: Outcome, on_sample: Effect? = none) -> T
   if on_sample is some(found) { add_line(edit report, totals_line(found)) }
   add_section(edit report, deleted_title, deleted)
   add_section(edit report, removed_title, removed)
+  prove is_report_of(report, merges, fates, on_sample)
   if on_sample is some(found) {
+    spec about_merges = report
     add_section(edit report, idle_title, found.idle_merges.map(idle => idle_line(merges, idle)))
-    add_changes(edit report, found)
+    add_lines(edit report, changes_section(found))
+    proof sample_lines_are_added(about_merges, report, merges, fates, found)
   }
 
   report
+}
+
+proof fn sample_lines_are_added(
+  report: [u8],
+  longer: [u8],
+  merges: [Merge],
+  fates: [Fate],
+  found: Effect,
+) {
+  require is_report_of(report, merges, fates, found)
+
+  spec size = report.line_list().size
+  spec lines = longer.line_list()
+
+  require size <= lines.size, lines[..size] == report.line_list()
+  require every line in lines[size..] { is_caption(line) or is_about_sample(line, merges, found) }
+
+  claim is_report_of(longer, merges, fates, found)
 }
 
 proof fn row_and_reason_explain(

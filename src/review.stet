@@ -90,6 +90,10 @@ pub fn decide(list: MergeList, order: [Size]) -> Outcome {
       == order.filter(rank => result.fates[rank] == :kept).map(rank => list.merges[rank])
   }
 
+  claim if succeeds {
+    result.old_ranks == order.filter(rank => result.fates[rank] == :kept)
+  }
+
   // No merge goes unless it depends on a deleted one.
   claim if succeeds {
     every rank, fate in result.fates {

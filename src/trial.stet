@@ -1,5 +1,5 @@
 // Tries a merge list on the user's sample of text.
-import ./merges { Merge }
+import ./merges { Merge, Token, is_same_list }
 import ./plain_text { is_word }
 import ./spelling
 import ./tokenizer { Tokenizer }
@@ -44,8 +44,16 @@ fn Tally.add(edit self, word: [u8], count: Int) {
 }
 
 pub fn run(sample: Sample, merges: [Merge]) -> Trial {
-  rules = Tokenizer(merges.map(merge => (merge.left, merge.right)))
-  var tallies = List.filled(merges.size, Tally {}), splits = List<Split>()
+  claim identical(result.sample, sample)
+
+  run_pairs(sample, merges.map(merge => (merge.left, merge.right)))
+}
+
+fn run_pairs(sample: Sample, pairs: [(Token, Token)]) -> Trial {
+  from sample
+
+  rules = Tokenizer(pairs)
+  var tallies = List.filled(pairs.size, Tally {}), splits = List<Split>()
   for word, count in sample.counts {
     done = rules.apply(word)
     splits.push(Split { word, count, tokens: take done.tokens })
@@ -56,6 +64,18 @@ pub fn run(sample: Sample, merges: [Merge]) -> Trial {
 
   token_count = splits.sum(split => split.tokens.size * split.count)
   Trial { sample, token_count, splits, uses: uses_in(tallies) }
+}
+
+// A list that's read back from its file gives the sample as many tokens as the one that was
+// written.
+pub proof fn only_parts_matter(sample: Sample, written: [Merge], read_back: [Merge]) {
+  require is_same_list(written, read_back)
+  claim if run(sample, written) returns after {
+    if run(sample, read_back) returns before { before.token_count == after.token_count }
+  }
+
+  prove written.map(merge => (merge.left, merge.right))
+    == read_back.map(merge => (merge.left, merge.right))
 }
 
 fn uses_in(tallies: [Tally]) -> List<Use?> {

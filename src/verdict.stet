@@ -58,6 +58,17 @@ spec fn is_faulty(text: [[u8]], at: Int, merges: [Merge]) -> Bool {
     and review.is_at_fault(merges, ranks_in(text), ranks_in(text[..at]).size)
 }
 
+// Whether the line at this position is one of the user's own, and the first of them that's at
+// fault.
+spec fn is_first_fault(lines: [[u8]], at: Int, merges: [Merge]) -> Bool {
+  0 <= at < lines.size
+    and not is_only_ours(lines[at])
+    and is_faulty(own_lines(lines), own_lines(lines[..at]).size, merges)
+    and every above in 0..own_lines(lines[..at]).size {
+      not is_faulty(own_lines(lines), above, merges)
+    }
+}
+
 // Whether the line was given back as it was, with our comment after it if it's at fault.
 spec fn is_given_back(given: [u8], line: [u8], has_fault: Bool) -> Bool {
   if has_fault { given.starts_with(line + "  " + marker) } else { given == line }
@@ -76,6 +87,7 @@ pub spec fn is_outcome_of(saved: Str, merges: [Merge], outcome: Outcome) -> Bool
   order = ranks_in(saved_lines(saved))
   is_cascade(merges, order, outcome.fates)
     and review.has_causes(merges, outcome.fates)
+    and outcome.old_ranks == order.filter(rank => outcome.fates[rank] == :kept)
     and outcome.survivors.merges
       == order.filter(rank => outcome.fates[rank] == :kept).map(rank => merges[rank])
 }
@@ -101,6 +113,9 @@ pub fn judge(saved: Str, list: MergeList) -> Verdict {
   claim (result is :refused(_, _))
     == (not is_blank(own) and any at in 0..own.size { is_faulty(own, at, list.merges) })
   claim if result is :refused(marked, _) { is_refusal_of(saved, list.merges, marked) }
+  claim if result is :refused(_, first) {
+    is_first_fault(saved_lines(saved), first.line, list.merges)
+  }
 
   // The text that we write, saved as it is, gives the same list.
   claim if is_listing_of(saved.line_list(), list.merges) {
@@ -169,9 +184,18 @@ fn without_refusal(line: Str) -> Str? {
 
 // The complaints count only the user's own lines, and the result counts all that were saved.
 fn first_of(complaints: [Complaint], lines: [Str]) -> Complaint {
+  proved require not complaints.is_empty()
+    and every complaint in complaints { complaint.line < own_lines(lines).size }
+  claim never panics
+  claim result.line < lines.size and not is_only_ours(lines[result.line])
+  claim is_named(complaints, own_lines(lines[..result.line]).size)
+  claim every complaint in complaints { own_lines(lines[..result.line]).size <= complaint.line }
+
   first = complaints.min_by(complaint => complaint.line) else panic("a refusal has a complaint")
   var own_above = 0
   for index, line in lines {
+    invariant own_above == own_lines(lines[..index]).size <= first.line
+
     if without_refusal(line) is none { continue }
     if own_above == first.line { return Complaint { ..first, line: index } }
     own_above += 1
