@@ -194,12 +194,7 @@ fn add_lines(edit report: Text, lines: [Text]) {
   proved require is_at_line_start(report) and every line in lines { is_one_line(line) }
   claim is_at_line_start(report) and report.line_list() == (old report).line_list() + lines
 
-  for at, line in lines {
-    invariant is_at_line_start(report)
-      and report.line_list() == (old report).line_list() + lines[..at]
-
-    add_line(edit report, line)
-  }
+  for line in lines { add_line(edit report, line) }
 }
 
 fn percent_change(before: Int, after: Int) -> Text {

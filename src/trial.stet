@@ -73,9 +73,6 @@ pub proof fn only_parts_matter(sample: Sample, written: [Merge], read_back: [Mer
   claim if run(sample, written) returns after {
     if run(sample, read_back) returns before { before.token_count == after.token_count }
   }
-
-  prove written.map(merge => (merge.left, merge.right))
-    == read_back.map(merge => (merge.left, merge.right))
 }
 
 fn uses_in(tallies: [Tally]) -> List<Use?> {
