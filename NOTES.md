@@ -1,12 +1,9 @@
 # Notes
 
 ## Open questions
-- **Should a very long word be cut short in a merge's comment?** The ticket gives no limit, so it's shown whole. A word
-  of a megabyte is then repeated on the line of each merge that it uses most, which can make a text of gigabytes.
-  `--report` has no such comments.
-- **Should a line that's joined onto the one above still be refused when there's a sample?** It lands in that line's
-  comment, so its merge counts as deleted, and the report says so. With no comment there, it's refused. Refusing it
-  would change what a comment may hold in runs without a sample, so I left it.
+- **Should a draft be resumable with another `--only` than it was made with, or with none?** The ticket says that runs
+  without `--only` stay as they are, but such a run would delete every merge that the draft didn't show, against rule
+  2. So it's refused. So is a draft of the whole list with `--only`, which would drop its edits to the other merges.
 
 ## Rules that must always hold
 1. Every merge in the list that I save has parts that are single bytes, or are made by a merge above it.
@@ -22,6 +19,8 @@
 10. The sample only informs me: the same edit writes the same bytes with it or without.
 11. A word's tokens, joined, are exactly that word.
 12. "After" is true of the list that's written: if I try that list on the same sample, it's the "before".
+13. With `--only`, the list's text has a line for every merge that matches, and for no other.
+14. Deleting the same lines writes the same bytes with `--only` or without.
 
 ## Other rules that a user would notice
 - A list that already breaks rule 1 is refused with its line number, before the editor opens.
@@ -31,7 +30,7 @@
 - Commenting a line out with `#` deletes it. A comment may also follow a line's count. Comments aren't saved.
 - A line of the edited text may end with LF, CR LF or a lone CR. In the list's file, a lone CR doesn't end a line, and
   a `#version` line that runs on past one is refused.
-- A text that has only comments left saves an empty list. One with nothing at all cancels.
+- A text that has only comments left deletes every merge that was shown. One with nothing at all cancels.
 - A merge above one of its parts is refused even if the cascade would have removed it.
 - If two merges make the same token, one that's built on it stays while a surviving merge above it still makes it.
 - An edit that only deletes is never refused. If a token's only other maker always came later, the merges in between
@@ -46,8 +45,8 @@
 - No exits with 1, and keeps and names the run's draft, even if that's the text that was resumed. Ctrl-C at the question
   leaves the draft, but doesn't name it.
 - `e` reopens the last text, with each deleted merge as `#` and then its line as `--print` would show it, with this
-  run's sample. That goes directly below the line of the rank before it. Rank 0 goes directly above the first merge's
-  line, or at the end if there's none.
+  run's sample. That goes directly below the line of the shown rank before it. The lowest shown rank goes directly above
+  the first merge's line, or at the end if there's none.
 - Those lines may be live or commented out. If the rank before has several, its live one counts, or else its first.
 - A merge gets no second comment if its whole line is there behind one `#`, with any spacing or comment after it.
 - The reopened text keeps the user's lines, with their spaces and endings. An earlier refusal's comments are taken out.
@@ -65,8 +64,17 @@
 - A word starts as single bytes. The adjacent pair whose merge comes first is joined, leftmost on a tie, one join at a
   time. So of two merges with the same parts, only the upper one is ever used.
 - A merge's comment is about the original list. Its word is the one with the most uses over all of its occurrences.
+- That word is cut once it's chosen. Characters are counted before spelling, with a byte that isn't UTF-8 as one.
 - Words that tie go in byte order. All of the sample's numbers have thousands commas, even the percentage.
 - The percentage rounds halves away from zero, and has `-` exactly when there are fewer tokens, so it can be `-0.0%`.
 - Words that split differently are ranked by the tokens gained or lost, times how often they occur, and 20 are shown.
 - `--report` ignores `--out` and `--yes`. The line that it names is the first that the editor would mark, counted in the
   draft as it is, with any `# REFUSED` lines.
+- The argument after `--only` is its TEXT, even if it begins with a dash or isn't UTF-8. One TEXT that matches nothing
+  is fine if another matches.
+- A line that's left in the text takes part in sharing out the places, even if the cascade then removes its merge.
+- A line for a merge that `--only` doesn't show is refused. So is a line whose new place is above a part that isn't
+  shown, even if it only got there because another line was moved down.
+- A draft gets its `# Only merges with …` line back if it was deleted. Changing that line doesn't change what's shown.
+- `--resume` exits with 2 if the draft has such a line with other TEXTs than this run's, whose order doesn't matter. A
+  text with no such line is taken to be for this run's, unless it has a line for a merge that they don't show.
