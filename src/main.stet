@@ -481,7 +481,7 @@ fn run(options: Options) {
   text = if options.resume is some(draft) {
     resumed_text(draft.path(), list_stamp)
   } else {
-    // The sample's comments can be very long, and make no difference to a report.
+    // The sample's comments make no difference to a report.
     listing.render(list_stamp, file.list.merges, if options.report { none } else { tried })
   }
 

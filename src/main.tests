@@ -713,6 +713,28 @@ test "each file of the sample is split into words by itself" with scenarios {
   })
 }
 
+test "a comment's word is cut to 40 characters" with scenarios {
+  with_tool(() => {
+    write_file("in", "= = 9\nÃ © 8\n- - 7\n")
+    write_file("a.txt", "{"=".repeat(41)}\n{"é".repeat(40)}\nx {"-".repeat(60)}\n")
+    printed = run_command("in --sample a.txt --print")
+    expect printed.exit_code == 0
+      and printed.stdout.lines()[8..] == [
+        "     0  =                 =                         9  # used 20, as in {"=".repeat(40)}…",
+        `     1  \xc3              \xa9                      8  # used 40, as in ` + "é".repeat(40),
+        "     2  -                 -                         7  # used 30, as in ␣{"-".repeat(39)}…",
+      ]
+  })
+}
+
+test "a line that's joined onto a comment counts as deleted" with scenarios {
+  with_five_and_sample(() => {
+    write_file("joined", with_uses(five_printed).replace("unused\n     4", "unused 4"))
+    expect run_command("EDITOR=type:joined merges.txt --sample a.txt").exit_code == 0
+    expect read_file("merges.txt") == five.replace("<p > 50\n", "")
+  })
+}
+
 test "an empty sample uses no merge, and a file that's named twice counts twice" with scenarios {
   with_five_and_sample(() => {
     expect run_command("merges.txt --sample empty --print").stdout.count("  # unused\n") == 5

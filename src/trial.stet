@@ -5,6 +5,8 @@ import ./spelling
 import ./tokenizer { Tokenizer }
 import ./words
 
+const max_example_characters = 40
+
 pub type Word = List<u8> where it.size > 0
 
 // How often each word occurs.
@@ -14,9 +16,8 @@ pub fn Sample.add(edit self, text: [u8]) {
   for word in words.split(text) { @counts.increment(word) }
 }
 
-// How often a merge was used, and the word that gave most of those uses, spelled as a token is. One
-// long word can be the example for thousands of merges, so they share it.
-pub type Use { pub readonly count: Int, pub readonly example: Frozen<Text> }
+// How often a merge was used, and the start of the word that gave most of those uses.
+pub type Use { pub readonly count: Int, pub readonly example: Text }
   claim is_word(@example)
 
 // One of the sample's words, how often it occurs, and its tokens.
@@ -63,7 +64,7 @@ fn run_pairs(sample: Sample, pairs: [(Token, Token)]) -> Trial {
   }
 
   token_count = splits.sum(split => split.tokens.size * split.count)
-  Trial { sample, token_count, splits, uses: uses_in(tallies) }
+  Trial { sample, token_count, splits, uses: tallies.map(tally => use_in(tally)) }
 }
 
 // A list that's read back from its file gives the sample as many tokens as the one that was
@@ -75,17 +76,22 @@ pub proof fn only_parts_matter(sample: Sample, written: [Merge], read_back: [Mer
   }
 }
 
-fn uses_in(tallies: [Tally]) -> List<Use?> {
-  var uses = List<Use?>(), examples = Map<List<u8>, Frozen<Text>>()
-  for tally in tallies {
-    word = tally.best_word
-    if word.is_empty() {
-      uses.push(none)
-    } else {
-      example = examples.get_or_insert_by(word, () => Frozen.of(spelling.readable(word)))
-      uses.push(Use { count: tally.count, example })
-    }
+fn use_in(tally: Tally) -> Use? {
+  if tally.best_word.is_empty() { return none }
+  Use { count: tally.count, example: example_of(tally.best_word) }
+}
+
+// Spells the word's first characters as a token is spelled. A byte that isn't UTF-8 counts as one.
+fn example_of(word: [u8]) -> Text {
+  proved require not word.is_empty()
+  claim is_word(result)
+
+  var end = 0, characters = 0
+  while end < word.size and characters < max_example_characters {
+    end += if word.decode_char(end) is some((_, size)) { size } else { 1 }
+    characters += 1
   }
 
-  uses
+  start = spelling.readable(word[..end])
+  if end < word.size { "{start}…" } else { start }
 }

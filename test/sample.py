@@ -29,6 +29,11 @@ def spelled(token):
     )
 
 
+def example(word):
+    characters = word.decode(errors="surrogateescape")
+    return spelled(encoded(characters[:40])) + "…" * (len(characters) > 40)
+
+
 def encoded(text):
     return text.encode(errors="surrogateescape")
 
@@ -88,7 +93,7 @@ rows = run("merges.txt --print")[8:]
 printed = run("merges.txt --print --sample sample")[8:]
 for pair, row, line in zip(pairs, rows, printed, strict=True):
     best = min(uses[pair], key=lambda word: (-uses[pair][word], word), default=None)
-    comment = f"used {uses[pair].total():,}, as in {spelled(best)}" if best else "unused"
+    comment = f"used {uses[pair].total():,}, as in {example(best)}" if best else "unused"
     assert line == f"{row}  # {comment}", (line, comment)
 
 # Delete every 100th merge, and move the last 20 that join two bytes to the top.
@@ -140,7 +145,7 @@ assert run("informed --sample sample --report")[1:] == [
 word = b"a" * 2**20
 write_list([(b"a" * 2**power, b"a" * 2**power) for power in range(4)])
 printed = run("merges.txt --print --sample /dev/stdin", word)
-assert printed[-1].endswith(f"  # used 65,536, as in {word.decode()}")
+assert printed[-1].endswith(f"  # used 65,536, as in {'a' * 40}…")
 Path("draft").write_text("\n".join(printed[:-1]), encoding="utf-8")
 report = run("merges.txt --resume draft --sample /dev/stdin --out halved", word)
 assert report[1] == "Tokens in the sample: 65,536 before, 131,072 after (+100.0%)."
