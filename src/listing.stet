@@ -1,9 +1,9 @@
 // The text that the user edits: how it's written, and how it's read back.
 
 import unicode
-import ./cascade { is_order }
 import ./merges { Merge }
 import ./plain_text { add_line, is_at_line_start, is_one_line, is_word }
+import ./selection { Selection, is_shown, is_shown_order, shown_ranks }
 import ./spelling
 import ./trial { Trial, Use }
 
@@ -93,43 +93,52 @@ pub spec fn is_clean(line: [u8]) -> Bool {
   is_one_line(line) and not has_marker(line) and line.last() is some(last) and not last.is_space()
 }
 
-// Whether the lines are some comments, and then the line of each merge in order.
-pub spec fn is_listing_of(text: [[u8]], merges: [Merge]) -> Bool {
-  top = text.size - merges.size
+// Whether the lines are some comments, and then the line of each merge that's shown, in order.
+pub spec fn is_listing_of(text: [[u8]], merges: [Merge], only: Selection) -> Bool {
+  has_lines_for(text, merges, shown_ranks(merges, only))
+}
+
+pub spec fn has_lines_for(text: [[u8]], merges: [Merge], ranks: [Int]) -> Bool {
+  top = text.size - ranks.size
   top > 0
     and (every line in text { is_clean(line) })
     and (every at in 0..top { text[at][0] == '#' })
-    and every rank, merge in merges { shows(text[top + rank], rank, merge) }
+    and every at, rank in ranks {
+      0 <= rank < merges.size and shows(text[top + at], rank, merges[rank])
+    }
 }
 
-pub fn render(stamp: Str, merges: [Merge], tried: Trial? = none) -> Text {
-  require is_clean_comment(stamp)
-  claim is_listing_of(result.line_list(), merges)
+pub fn render(stamps: [Text], merges: [Merge], only: Selection, tried: Trial? = none) -> Text {
+  require stamps.all(line => is_clean_comment(line))
+  claim is_listing_of(result.line_list(), merges, only)
 
+  prove are_instructions_clean
+  comments = stamps + instructions
   var text = ""
-  add_line(edit text, stamp)
-  for index, line in instructions {
-    invariant is_at_line_start(text) and text.line_list() == [stamp] + instructions[..index]
+  for index, line in comments {
+    invariant is_at_line_start(text) and text.line_list() == comments[..index]
 
     add_line(edit text, line)
   }
 
-  prove are_instructions_clean
-  prove every line in instructions { is_clean_comment(line) }
   for rank, merge in merges {
-    invariant is_at_line_start(text) and is_listing_of(text.line_list(), merges[..rank])
+    spec above = range_list(0, rank).filter(other => not selection.is_hidden(merges, only, other))
 
+    invariant is_at_line_start(text) and has_lines_for(text.line_list(), merges, above)
+
+    if not only.shows(merge) { continue }
     line = line_for(rank, merge, tried)
-    proof listing_grows(text.line_list(), merges[..rank], line, merge)
+    proof listing_grows(text.line_list(), merges, above, line, rank)
     add_line(edit text, line)
   }
 
   text
 }
 
-proof fn listing_grows(text: [[u8]], merges: [Merge], line: [u8], merge: Merge) {
-  require is_listing_of(text, merges), is_clean(line), shows(line, merges.size, merge)
-  claim is_listing_of(text + [line], merges + [merge])
+proof fn listing_grows(text: [[u8]], merges: [Merge], ranks: [Int], line: [u8], rank: Int) {
+  require has_lines_for(text, merges, ranks), is_clean(line)
+  require 0 <= rank < merges.size, shows(line, rank, merges[rank])
+  claim has_lines_for(text + [line], merges, ranks + [rank])
 }
 
 // Why a line is refused. `line` counts from 0, and `reason` follows the word "because".
@@ -138,6 +147,14 @@ pub data Complaints { lines: List<Complaint> }
 
 // The merges that are left in the text, from top to bottom, and the line that each is on.
 pub data Edit { order: List<Size>, lines: List<Size> }
+
+// The line that each rank is on.
+pub fn Edit.lines_by_rank(self) -> Map<Size, Size> {
+  var found = Map<Size, Size>()
+  for at, rank in @order { found[rank] = @lines[at] }
+
+  found
+}
 
 pub data BadLine { reason: Text }
 
@@ -175,17 +192,20 @@ pub spec fn shows(line: [u8], rank: Int, merge: Merge) -> Bool {
     and (words.size == 4 or words[4].starts_with("#"))
 }
 
-// Whether it's the line of one of these merges.
-pub spec fn is_listed(line: [u8], merges: [Merge]) -> Bool {
-  rank_of(line) is some(rank) and 0 <= rank < merges.size and shows(line, rank, merges[rank])
+// Whether it's the line of one of the merges that are shown.
+pub spec fn is_listed(line: [u8], merges: [Merge], only: Selection) -> Bool {
+  rank_of(line) is some(rank)
+    and 0 <= rank < merges.size
+    and is_shown(merges[rank], only)
+    and shows(line, rank, merges[rank])
 }
 
 // Whether the line isn't one of the list's, or repeats one that's above it.
-pub spec fn is_unreadable(text: [[u8]], at: Int, merges: [Merge]) -> Bool {
+pub spec fn is_unreadable(text: [[u8]], at: Int, merges: [Merge], only: Selection) -> Bool {
   0 <= at < text.size
     and not is_remark(text[at])
-    and (not is_listed(text[at], merges) or any above in 0..at {
-      is_listed(text[above], merges) and rank_of(text[above]) == rank_of(text[at])
+    and (not is_listed(text[at], merges, only) or any above in 0..at {
+      is_listed(text[above], merges, only) and rank_of(text[above]) == rank_of(text[at])
     })
 }
 
@@ -205,8 +225,8 @@ pub spec fn is_edit_of(text: [[u8]], edited: Edit) -> Bool {
 
 // Returns none for a comment or a blank line. The other words have to match the rank, or
 // renumbering the lines would quietly keep the wrong merges.
-pub fn rank_on(line: Str, merges: [Merge]) -> Size? {
-  claim succeeds == (is_remark(line) or is_listed(line, merges))
+pub fn rank_on(line: Str, merges: [Merge], only: Selection) -> Size? {
+  claim succeeds == (is_remark(line) or is_listed(line, merges, only))
   claim if succeeds { (result is none) == is_remark(line) }
   claim if succeeds and result is some(rank) { rank < merges.size and rank_of(line) == rank }
   claim if fails BadLine { reason } { is_one_line(reason) }
@@ -218,6 +238,8 @@ pub fn rank_on(line: Str, merges: [Merge]) -> Size? {
   if number >= merges.size { fail BadLine { reason: "no merge has the rank {number}" } }
 
   rank = Size(number)
+  if not only.shows(merges[rank]) { fail BadLine { reason: "--only doesn't show merge {rank}" } }
+
   expected = fields(rank, merges[rank])
   has_extra_words = words.get(4) is some(word) and not word.starts_with("#")
   is_unchanged = words.size >= 4 and every at in 0..4 { words[at] == expected[at] }
@@ -228,21 +250,18 @@ pub fn rank_on(line: Str, merges: [Merge]) -> Size? {
   rank
 }
 
-pub fn read_edit(text: [Str], merges: [Merge]) -> Edit {
+pub fn read_edit(text: [Str], merges: [Merge], only: Selection) -> Edit {
   claim if succeeds {
-    is_order(result.order, merges.size) and is_edit_of(text, result)
+    is_shown_order(result.order, merges, only) and is_edit_of(text, result)
   }
 
   claim if succeeds { result.order == ranks_in(text) }
-  claim if succeeds {
-    every at, line in result.lines { ranks_in(text[..line]).size == at }
-  }
 
   // It refuses the lines that can't be read, and no others.
-  claim fails == any at in 0..text.size { is_unreadable(text, at, merges) }
+  claim fails == any at in 0..text.size { is_unreadable(text, at, merges, only) }
   claim if fails Complaints { lines: named } {
     every at: Size {
-      is_unreadable(text, at, merges) == any complaint in named { complaint.line == at }
+      is_unreadable(text, at, merges, only) == any complaint in named { complaint.line == at }
     }
   }
 
@@ -256,30 +275,26 @@ pub fn read_edit(text: [Str], merges: [Merge]) -> Edit {
     invariant every rank in order { seen.has(rank) }
     invariant every rank: Size {
       seen.has(rank) == any above in 0..index {
-        is_listed(text[above], merges) and rank_of(text[above]) == rank
+        is_listed(text[above], merges, only) and rank_of(text[above]) == rank
       }
     }
 
     invariant every complaint in complaints {
-      complaint.line < index and is_unreadable(text, complaint.line, merges)
+      complaint.line < index and is_unreadable(text, complaint.line, merges, only)
     }
 
     invariant every at in 0..index {
-      if is_unreadable(text, at, merges) {
+      if is_unreadable(text, at, merges, only) {
         any complaint in complaints { complaint.line == at }
       }
     }
 
     invariant if complaints.is_empty() { is_edit_of(text[..index], Edit { order, lines }) }
     invariant if complaints.is_empty() { order == ranks_in(text[..index]) }
-    invariant if complaints.is_empty() {
-      every at, listed in lines { ranks_in(text[..listed]).size == at }
-    }
-
     invariant every complaint in complaints { is_one_line(complaint.reason) }
 
     prove if is_remark(line) { rank_of(line) is none }
-    found = rank_on(line, merges) catch bad {
+    found = rank_on(line, merges, only) catch bad {
       complaints.push(Complaint { line: index, reason: bad.reason })
       continue
     }

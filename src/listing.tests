@@ -1,11 +1,11 @@
 import ./samples { merges_of }
 
 test "each merge has a line with its rank, its parts and its count" {
-  text = render("#", [
-    Merge(" ", "t", "1234", ""),
-    Merge("#", "\n", none, ""),
-    Merge("日本", "x", "0", ""),
-  ])
+  text = render(
+    ["#"],
+    [Merge(" ", "t", "1234", ""), Merge("#", "\n", none, ""), Merge("日本", "x", "0", "")],
+    Selection {},
+  )
   expect text.lines().last_items(4) == [
     "# rank  left              right                 fired",
     "     0  ␣                 t                      1234",
@@ -22,7 +22,8 @@ test "the unedited text reads back as every merge in order" (
     Merge(concat([[byte], text]), concat([bytes, "{letter}"]), digits, "")
   })
 
-  expect read_edit(render("#", found).lines(), found).order.map(rank => Int(rank))
+  expect read_edit(render(["#"], found, Selection {}).lines(), found, Selection {}).order
+      .map(rank => Int(rank))
     == List.filled_by(found.size, rank => rank)
 }
 
@@ -30,11 +31,12 @@ const pairs = "a b, # #, ab c"
 
 test "comments, blank lines, spacing and line endings don't matter" {
   text = "# 0 a b 100\r\n\r\n\t2\tab c   98 # keep this\r\n1 # # 99"
-  expect read_edit(text.lines(), merges_of(pairs)) == Edit { order: [2, 1], lines: [2, 3] }
+  expect read_edit(text.lines(), merges_of(pairs), Selection {})
+    == Edit { order: [2, 1], lines: [2, 3] }
 }
 
 fn complaints_about(text: Str) -> List<Text> {
-  _ = read_edit(text.lines(), merges_of(pairs)) catch e {
+  _ = read_edit(text.lines(), merges_of(pairs), Selection {}) catch e {
     return e.lines.map(complaint => "{complaint.line}: {complaint.reason}")
   }
 

@@ -3,6 +3,7 @@ import codec
 import exec
 import file_changes { Snapshot }
 import io
+import system
 import user
 import ./cascade { Outcome }
 import ./effect
@@ -13,6 +14,7 @@ import ./question
 import ./reopening
 import ./report { is_report_of }
 import ./review { has_causes }
+import ./selection { Selection }
 import ./stamp
 import ./trial { Sample, Trial }
 import ./verdict { is_outcome_of, is_refusal_of }
@@ -24,13 +26,18 @@ data Options {
   out: cli.File?,           // write the new list to FILE, and leave LIST as it is
   resume: cli.File?,        // start from the text in FILE, which an unfinished run left
   samples: List<cli.File>,  // try the list on the text in FILE, and show what the edit does to it
+  only: List<cli.AnyText>,  // show only the merges whose token contains TEXT
   print: Bool,              // print the text to edit, and change nothing
   report: Bool,             // print the report that the text would get as it is, and change nothing
   yes: Bool,                // write the new list after the report, without asking
 } where not (print and report), "--print and --report can't be used together"
 
 Options is cli.Cli {
-  list as "LIST", out as "-o --out FILE", resume as "--resume FILE", samples as "--sample FILE"
+  list as "LIST",
+  out as "-o --out FILE",
+  resume as "--resume FILE",
+  samples as "--sample FILE",
+  only as "--only TEXT"
 }
 
 // A list is saved only if it's the one that a report has described.
@@ -44,9 +51,10 @@ claim before Snapshot.replace_if_unchanged(_, _, written) {
   any parse_list(_, contents) returned file {
     any show_report(_, outcome) returned _ {
       is_file_of(contents, file.list.merges)
+        and last select returned only
         and is_file_of(written, outcome.survivors.merges)
         and (last user.any_editor returned :saved(saved)
-          and is_outcome_of(saved, file.list.merges, outcome))
+          and is_outcome_of(saved, file.list.merges, only, outcome))
         and (last page(shown) returned _
           and last report.render(original, reported, on_sample) returned _
           and original == file.list.merges
@@ -60,7 +68,8 @@ claim before Snapshot.replace_if_unchanged(_, _, written) {
 claim before Snapshot.replace_if_unchanged(_, _, written) {
   any parse_list(_, contents) returned file {
     last user.any_editor returned :saved(saved)
-      and if is_listing_of(saved.line_list(), file.list.merges) { written == contents }
+      and last select returned only
+      and if is_listing_of(saved.line_list(), file.list.merges, only) { written == contents }
   }
 }
 
@@ -127,28 +136,30 @@ claim before Snapshot.replace_if_unchanged(_, target, _) {
 // saved, with comments on the lines that are refused, or with the deleted merges brought back.
 claim before user.any_editor(opened, _, _) {
   any parse_list(_, _) returned file {
-    if user.any_editor called {
-      last user.any_editor returned :saved(saved)
-        and (is_refusal_of(saved, file.list.merges, opened)
-          or is_reopening(saved, file.list, opened))
-    } else {
-      is_listing_of(opened.line_list(), file.list.merges)
-        or any read_draft(_) returned draft { opened == draft }
-    }
+    last select returned only
+      and if user.any_editor called {
+        last user.any_editor returned :saved(saved)
+          and (is_refusal_of(saved, file.list.merges, only, opened)
+            or is_reopening(saved, file.list, only, opened))
+      } else {
+        is_listing_of(opened.line_list(), file.list.merges, only)
+          or any read_draft(_) returned draft { opened == draft }
+      }
   }
 }
 
-spec fn is_reopening(saved: Str, list: MergeList, opened: Str) -> Bool {
+spec fn is_reopening(saved: Str, list: MergeList, only: Selection, opened: Str) -> Bool {
   last question.ask returned :edit_again
-    and last reopening.with_deleted_merges(from, original, _) returned text
+    and last reopening.with_deleted_merges(from, original, shown, _) returned text
     and from == saved
+    and shown == only
     and original == list.merges
     and text == opened
 }
 
 // A run can be stopped at any time, so nothing is done with a saved text until it has been put in a
 // draft, and that stays until the list has been written.
-claim before verdict.judge(saved, _) { save_draft(text: saved) called or is_report_only() }
+claim before verdict.judge(saved, _, _) { save_draft(text: saved) called or is_report_only() }
 claim before Snapshot.replace_if_unchanged(_, _, _) { not remove_draft called }
 
 // One list is read, from the file that the command line names.
@@ -230,6 +241,17 @@ fn parse_list(path: Path, contents: [u8]) -> MergeFile {
   }
 }
 
+fn select(texts: [cli.AnyText], list: MergeList) -> Selection {
+  if texts.any(text => text.text().is_empty()) { fail cannot_start("--only can't be empty") }
+
+  only = Selection { texts: texts.map(text => system.raw_name_bytes(text.text())) }
+  if not texts.is_empty() and not list.merges.any(merge => only.shows(merge)) {
+    fail cannot_start("no merge matches --only")
+  }
+
+  only
+}
+
 fn read_sample(files: [cli.File]) -> Sample {
   var words = Sample {}
   for file in files {
@@ -264,7 +286,7 @@ fn open_editor(text: Str, list_stamp: Str) -> Text {
   }
 }
 
-fn edit_until_accepted(list: MergeList, edit work: Work) -> Outcome {
+fn edit_until_accepted(list: MergeList, only: Selection, edit work: Work) -> Outcome {
   claim if succeeds {
     every merge in result.survivors.merges { list.merges.has(merge) }
   }
@@ -272,8 +294,8 @@ fn edit_until_accepted(list: MergeList, edit work: Work) -> Outcome {
   claim if succeeds {
     last user.any_editor returned :saved(saved)
       and saved == work.text
-      and is_outcome_of(saved, list.merges, result)
-      and if is_listing_of(saved.line_list(), list.merges) {
+      and is_outcome_of(saved, list.merges, only, result)
+      and if is_listing_of(saved.line_list(), list.merges, only) {
         result.survivors.merges == list.merges
       }
   }
@@ -286,14 +308,15 @@ fn edit_until_accepted(list: MergeList, edit work: Work) -> Outcome {
   loop {
     invariant not (last verdict.judge returned :refused(marked, _) and marked != work.text)
     invariant if user.any_editor called {
-      last user.any_editor returned :saved(saved) and is_refusal_of(saved, list.merges, work.text)
+      last user.any_editor returned :saved(saved)
+        and is_refusal_of(saved, list.merges, only, work.text)
     } else {
       work.text == (old work).text
     }
 
     opened = copy work.text
     work.keep(open_editor(opened, work.list_stamp))
-    match verdict.judge(work.text, list) {
+    match verdict.judge(work.text, list, only) {
       :accepted(outcome) => return outcome
       :canceled => fail not_saved("the text is empty, so nothing was written")
       :refused(marked, _) => work.keep(marked)
@@ -331,6 +354,7 @@ fn show_report(list: MergeList, outcome: Outcome, tried: Trial?) {
 
 fn edit_until_confirmed(
   list: MergeList,
+  only: Selection,
   tried: Trial?,
   target: Path,
   may_ask: Bool,
@@ -338,18 +362,18 @@ fn edit_until_confirmed(
 ) -> Outcome {
   loop {
     invariant if user.any_editor called {
-      last user.any_editor returned :saved(saved) and is_reopening(saved, list, work.text)
+      last user.any_editor returned :saved(saved) and is_reopening(saved, list, only, work.text)
     } else {
       work.text == (old work).text
     }
 
-    outcome = edit_until_accepted(list, edit work)
+    outcome = edit_until_accepted(list, only, edit work)
     show_report(list, outcome, tried)
     if not may_ask or outcome.survivors.merges == list.merges { return outcome }
 
     match question.ask(outcome.survivors.merges.size, target) {
       :yes => return outcome
-      :edit_again => work.go_back(list, tried)
+      :edit_again => work.go_back(list, only, tried)
       :no => fail Stop {
         ..not_saved("you didn't say yes, so nothing was written"),
         is_declined: true,
@@ -401,13 +425,14 @@ fn Work.keep(edit self, take text: Text) {
   save_draft(@draft, @text, @list_stamp) catch e { @draft_error = e }
 }
 
-fn Work.go_back(edit self, list: MergeList, tried: Trial?) {
-  claim last reopening.with_deleted_merges(from, original, _) returned text
+fn Work.go_back(edit self, list: MergeList, only: Selection, tried: Trial?) {
+  claim last reopening.with_deleted_merges(from, original, shown, _) returned text
     and from == (old self).text
+    and shown == only
     and original == list.merges
     and text == @text
 
-  @keep(reopening.with_deleted_merges(@text, list.merges, tried))
+  @keep(reopening.with_deleted_merges(@text, list.merges, only, tried))
 }
 
 fn with_draft(stop: Stop, work: Work) -> Stop {
@@ -417,6 +442,7 @@ fn with_draft(stop: Stop, work: Work) -> Stop {
 
 fn review(
   file: MergeFile,
+  only: Selection,
   tried: Trial?,
   list_stamp: Str,
   first_text: Str,
@@ -426,7 +452,7 @@ fn review(
 ) {
   var work = Work { text: first_text, list_stamp, draft: new_draft_path() }
   {
-    outcome = edit_until_confirmed(file.list, tried, target, may_ask, edit work)
+    outcome = edit_until_confirmed(file.list, only, tried, target, may_ask, edit work)
     save_list(target, seen, file.with_list(outcome.survivors))
     remove_draft(work.draft)
     count = outcome.survivors.merges.size.with_noun("merge", "merges")
@@ -450,8 +476,8 @@ fn print_text(text: Str) {
 }
 
 // `source` is the file that the text came from.
-fn print_report(list: MergeList, tried: Trial?, text: Str, source: Path) {
-  match verdict.judge(text, list) {
+fn print_report(list: MergeList, only: Selection, tried: Trial?, text: Str, source: Path) {
+  match verdict.judge(text, list, only) {
     :accepted(outcome) => print_text(report_on(list, outcome, tried))
     :canceled => fail not_saved("{source.display()} is empty, so there's no report")
     :refused(_, first) => fail not_saved(
@@ -475,6 +501,7 @@ fn run(options: Options) {
   path = options.list.path()
   contents = io.read(path) catch e { fail cannot_start(e.unquoted()) }
   file = parse_list(path, contents)
+  only = select(options.only, file.list)
   words = read_sample(options.samples)
   tried: Trial? = if options.samples.is_empty() { none } else { trial.run(words, file.list.merges) }
   list_stamp = stamp.of(contents)
@@ -482,18 +509,23 @@ fn run(options: Options) {
     resumed_text(draft.path(), list_stamp)
   } else {
     // The sample's comments make no difference to a report.
-    listing.render(list_stamp, file.list.merges, if options.report { none } else { tried })
+    listing.render(
+      stamp.heading(list_stamp, only),
+      file.list.merges,
+      only,
+      if options.report { none } else { tried },
+    )
   }
 
   may_ask = not options.yes and question.can_ask()
   if options.print {
     print_text(text)
   } else if options.report {
-    print_report(file.list, tried, text, (options.resume else options.list).path())
+    print_report(file.list, only, tried, text, (options.resume else options.list).path())
   } else if options.out is some(out) and seen_out is some(seen) {
-    review(file, tried, list_stamp, text, out.path(), seen, may_ask)
+    review(file, only, tried, list_stamp, text, out.path(), seen, may_ask)
   } else {
-    review(file, tried, list_stamp, text, path, Snapshot { bytes: contents }, may_ask)
+    review(file, only, tried, list_stamp, text, path, Snapshot { bytes: contents }, may_ask)
   }
 }
 

@@ -988,3 +988,228 @@ test "--report can't be used with --print, or on another list's draft" with scen
     expect (ended.exit_code, ended.stdout) == (2, "")
   })
 }
+
+// ## Showing only some merges
+
+const eight = "#version: 0.2\nĠ t 90\n< p 85\nh e 80\nĠt he 70\n< / 65\n<p > 50\ni n 40\n</ p 30\n"
+
+const eight_rows: [Text; 8] = [
+  "     0  ␣                 t                        90",
+  "     1  <                 p                        85",
+  "     2  h                 e                        80",
+  "     3  ␣t                he                       70",
+  "     4  <                 /                        65",
+  "     5  <p                >                        50",
+  "     6  i                 n                        40",
+  "     7  </                p                        30",
+]
+
+fn comments_for(checksum: Str, named: Str) -> Text {
+  "# This text is for the list with checksum {checksum}.\n# Only merges with {named} are shown.\n"
+    + five_printed.lines()[1..8].map(line => "{line}\n").join("")
+}
+
+fn rows_of(ranks: [Int]) -> Text { ranks.map(rank => "{eight_rows[rank]}\n").join("") }
+
+// The text for `--only "<"`, with these lines left in it.
+fn tags_text(ranks: [Int]) -> Text { comments_for("06d68a26e8f82399", "<") + rows_of(ranks) }
+
+fn eight_in_order(ranks: [Int]) -> Text {
+  "#version: 0.2\n" + ranks.map(rank => "{eight.lines()[rank + 1]}\n").join("")
+}
+
+fn with_eight(scene: fn()) {
+  with_tool(() => {
+    write_file("merges.txt", eight)
+    scene()
+  })
+}
+
+test "--only shows the merges that match, and saving those unedited changes nothing"
+    with scenarios {
+  with_eight(() => {
+    expect run_command("merges.txt --only '<' --print")
+      == CommandResult { stdout: tags_text([1, 4, 5, 7]) }
+    expect start_on_terminal("EDITOR=copy:opened merges.txt --only '<' -o new").exit_code() == 0
+    expect read_file("opened") == tags_text([1, 4, 5, 7]) and read_file("new") == eight
+  })
+}
+
+test "--only may be repeated, and its lines have the sample's comments" with scenarios {
+  with_eight(() => {
+    write_file("a.txt", saw_the_tag)
+    expect run_command("merges.txt --only '>' --only ' th' --sample a.txt --print")
+      == CommandResult {
+        stdout: comments_for("06d68a26e8f82399", "> or ␣th")
+          + "{eight_rows[3]}  # used 3, as in ␣the\n{eight_rows[5]}  # unused\n",
+      }
+  })
+}
+
+test "--only takes a text that looks like an option" with scenarios {
+  with_tool(() => {
+    write_file("in", "a b\n- -\n")
+    lines = run_command("in --only -- --only -o --print").stdout.lines().map(line => "{line}")
+    expect lines[1] == "# Only merges with -- or -o are shown."
+    expect lines[9..] == ["     1  -                 -                         -"]
+  })
+}
+
+test "an empty --only, or one that matches nothing, can't start" with scenarios {
+  (only, message) = each(
+    ("--only HE", "no merge matches --only"),
+    ("--only Ġ --only ␣", "no merge matches --only"),
+    ("--only '<' --only ''", "can't be empty"),
+  )
+
+  options = each("--print", "--report", "", "--resume empty")
+  with_eight(() => {
+    ended = run_command("EDITOR=close merges.txt {only} {options}")
+    expect (ended.exit_code, ended.stdout) == (2, "") and ended.stderr.contains(message)
+    expect read_file("closed") is none
+  })
+}
+
+test "with --only, the other merges stay where they are, and the question counts them"
+    with scenarios {
+  (left, written) = each(
+    ([4, 1, 5, 7][..], [0, 4, 2, 3, 1, 5, 6, 7][..]),
+    ([4, 7, 1, 5][..], [0, 4, 2, 3, 7, 1, 6, 5][..]),
+    ([7, 1, 5][..], [0, 2, 3, 1, 6, 5][..]),  // 7 takes the first place, and then goes with 4.
+    ([1][1..], [0, 2, 3, 6][..]),
+  )
+
+  with_eight(() => {
+    write_file("typed", tags_text(left))
+    running = start_on_terminal("EDITOR=type:typed merges.txt --only '<'")
+    expect running.terminal_output().starts_with("Write {written.size} merges to merges.txt? ")
+    answer(running, "y")
+    expect running.exit_code() == 0 and read_file("merges.txt") == eight_in_order(written)
+  })
+}
+
+test "deleting the same lines writes the same bytes with --only or without" with scenarios {
+  picks = each(0..16)
+  deleted = [1, 4, 5, 7].filter(rank => (picks >> ([1, 4, 5, 7].find(rank) else 0)) & 1 == 1)
+  with_eight(() => {
+    write_file("some", tags_text([1, 4, 5, 7].filter(rank => not deleted.has(rank))))
+    write_file("all", rows_of([0, 1, 2, 3, 4, 5, 6, 7].filter(rank => not deleted.has(rank))))
+    with_only = run_command("EDITOR=type:some merges.txt --only '<' -o with")
+    without = run_command("EDITOR=type:all merges.txt -o without")
+    expect (with_only.exit_code, without.exit_code) == (0, 0) and with_only.stdout == without.stdout
+    expect read_file("with") == read_file("without")
+  })
+}
+
+test "with --only, a line is refused if it's above a hidden part, or isn't shown" with scenarios {
+  (typed, marked) = each(
+    ([3, 1][..], "{eight_rows[3]}  # REFUSED because it's above merge 2, which makes its part he"),
+    ([1, 2, 3][..], "{eight_rows[2]}  # REFUSED because --only doesn't show merge 2"),
+  )
+
+  with_eight(() => {
+    write_file("typed", rows_of(typed))
+    expect run_command("EDITOR=type:typed merges.txt --only p --only the").exit_code == 1
+    reopened = read_file("reopened") else panic("the text wasn't refused")
+    expect reopened.lines()[1..].filter(line => line.contains("REFUSED")) == [marked[..]]
+    expect read_file("merges.txt") == eight
+  })
+}
+
+test "with --only, `e` brings back just the lines that were deleted" with scenarios {
+  (left, reopened) = each(
+    ([4, 7, 1][..], rows_of([4]) + "#" + rows_of([5, 7, 1])),
+    ([5, 4][..], "#" + rows_of([1, 5]) + "#" + rows_of([7, 4])),
+    ([1][1..], [1, 4, 5, 7].map(rank => "#{eight_rows[rank]}\n").join("")),
+  )
+
+  with_eight(() => {
+    write_file("draft", tags_text(left))
+    running = start_on_terminal("EDITOR=copy:opened merges.txt --only '<' --resume draft")
+    first_report = read_file("paged") else panic("there was no report")
+    answer(running, "e")
+    expect read_file("opened") == tags_text([]) + reopened
+    expect times_asked(running) == 2 and read_file("paged") == first_report
+  })
+}
+
+test "with --only, the report counts the whole list" with scenarios {
+  expected = """
+    8 merges: 1 deleted, 1 removed by the cascade, 6 kept in the same order.
+
+    Deleted by you:
+    # rank  left              right                 fired
+         1  <                 p                        85
+
+    Removed by the cascade:
+    # rank  left              right                 fired
+         5  <p                >                        50  built on <p from deleted merge 1
+
+    """
+
+  with_eight(() => {
+    write_file("draft.txt", tags_text([4, 5, 7]))
+    expect run_command("merges.txt --only '<' --resume draft.txt --report")
+      == CommandResult { stdout: expected }
+    expect run_command("merges.txt --only '<' --report").stdout
+      == "8 merges: 0 deleted, 0 removed by the cascade, 8 kept in the same order.\n"
+  })
+}
+
+fn report_for_only_a(list: Str, draft: Str, text: Str) -> CommandResult {
+  write_file("merges.txt", list)
+  write_file("draft.txt", draft)
+  write_file("a.txt", text)
+  run_command("merges.txt --only a --resume draft.txt --sample a.txt --report")
+}
+
+test "with --only, the sample is tried on the whole list in its new order" with scenarios {
+  draft = comments_for("c19f8a54db4207db", "a")
+    + "     2  c                 a                         7\n"
+    + "     0  a                 b                         9\n"
+  expected = """
+    3 merges: 0 deleted, 0 removed by the cascade, 3 kept in a new order.
+    Tokens in the sample: 6 before, 6 after (+0.0%).
+
+    Kept, but no longer used:
+    # rank  left              right                 fired
+         0  a                 b                         9  was used 1
+
+    Words that split differently (2 of 2):
+            1×  ␣ bc a  ->  ␣ b ca
+            1×  ab c  ->  a bc
+
+    """
+
+  with_tool(() => {
+    expect report_for_only_a("a b 9\nb c 8\nc a 7\n", draft, "abc bca\n")
+      == CommandResult { stdout: expected }
+  })
+}
+
+test "with --only, a deleted line's place isn't shared out" with scenarios {
+  draft = comments_for("53d3f3dc5c6cb8c7", "a")
+    + "     3  c                 a                         6\n"
+    + "     2  a                 b                         7\n"
+  expected = """
+    4 merges: 1 deleted, 0 removed by the cascade, 3 kept in a new order.
+    Tokens in the sample: 9 before, 9 after (+0.0%).
+
+    Deleted by you:
+    # rank  left              right                 fired
+         0  a                 x                         9
+
+    Kept, but no longer used:
+    # rank  left              right                 fired
+         2  a                 b                         7  was used 1
+
+    Words that split differently (1 of 1):
+            1×  ␣ c ab  ->  ␣ ca b
+
+    """
+
+  with_tool(() => {
+    expect report_for_only_a("a x 9\nb c 8\na b 7\nc a 6\n", draft, "abc bca cab\n")
+      == CommandResult { stdout: expected }
+  })
+}

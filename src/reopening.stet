@@ -4,6 +4,7 @@ part proofs/reopening
 import ./listing { is_remark }
 import ./merges { Merge, MergeList }
 import ./plain_text { is_one_line }
+import ./selection { Selection }
 import ./trial { Trial }
 import ./verdict { only_adds_remarks, own_lines, own_part, saved_lines }
 
@@ -13,24 +14,34 @@ const line_breaks = ascii_set("\r\n")
 data Line { text: Str, ending: Str }
 
 // Going back loses no work: saving the reopened text as it is has the same outcome.
-pub proof fn going_back_changes_nothing(saved: Str, list: MergeList, tried: Trial?) {
-  claim if with_deleted_merges(saved, list.merges, tried) returns again {
-    if verdict.judge(saved, list) is :accepted(outcome) {
-      verdict.judge(again, list) == :accepted(outcome)
+pub proof fn going_back_changes_nothing(
+  saved: Str,
+  list: MergeList,
+  only: Selection,
+  tried: Trial?,
+) {
+  claim if with_deleted_merges(saved, list.merges, only, tried) returns again {
+    if verdict.judge(saved, list, only) is :accepted(outcome) {
+      verdict.judge(again, list, only) == :accepted(outcome)
     }
   }
 
-  if with_deleted_merges(saved, list.merges, tried) returns again {
-    verdict.remarks_change_nothing(saved, again, list)
+  if with_deleted_merges(saved, list.merges, only, tried) returns again {
+    verdict.remarks_change_nothing(saved, again, list, only)
   }
 }
 
-// Returns an accepted text with each merge that it has no line for brought back as a comment.
-pub fn with_deleted_merges(saved: Str, merges: [Merge], tried: Trial? = none) -> Text {
+// Returns an accepted text with each shown merge that it has no line for brought back as a comment.
+pub fn with_deleted_merges(
+  saved: Str,
+  merges: [Merge],
+  only: Selection,
+  tried: Trial? = none,
+) -> Text {
   claim only_adds_remarks(own_lines(saved_lines(result)), own_lines(saved_lines(saved)))
 
   lines = without_refusals(lines_of(saved.trim_prefix(byte_order_mark)))
-  missing = missing_ranks(lines, merges)
+  missing = missing_ranks(lines, merges, only)
 
   var text = ""
   for gap, ranks in missing {
@@ -122,29 +133,30 @@ fn without_refusals(lines: [Line]) -> List<Line> {
   cleaned
 }
 
-fn live_rank(line: Str, merges: [Merge]) -> Size? {
-  listing.rank_on(line, merges) catch _ { none }
+fn live_rank(line: Str, merges: [Merge], only: Selection) -> Size? {
+  listing.rank_on(line, merges, only) catch _ { none }
 }
 
 // The merge that taking out the line's # would restore.
-fn commented_rank(line: Str, merges: [Merge]) -> Size? {
-  live_rank(try line.trim_start().strip_prefix("#"), merges)
+fn commented_rank(line: Str, merges: [Merge], only: Selection) -> Size? {
+  live_rank(try line.trim_start().strip_prefix("#"), merges, only)
 }
 
 // Returns the ranks to bring back above each line, and then those for the end of the text.
-fn missing_ranks(lines: [Line], merges: [Merge]) -> List<List<Size>> {
+fn missing_ranks(lines: [Line], merges: [Merge], only: Selection) -> List<List<Size>> {
   claim result.size == lines.size + 1
 
   var places = Map<Size, Size>(), first: Size? = none
   for index, line in lines {
-    live = live_rank(line.text, merges)
-    rank = live else commented_rank(line.text, merges) else continue
+    live = live_rank(line.text, merges, only)
+    rank = live else commented_rank(line.text, merges, only) else continue
     if live is not none or not places.has(rank) { places[rank] = index }
     if first is none { first = index }
   }
 
   var missing = List.filled(lines.size + 1, List<Size>()), gap: Int = first else lines.size
-  for rank in 0..merges.size {
+  for rank, merge in merges {
+    if not only.shows(merge) { continue }
     if places.get(rank) is some(index) { gap = index + 1 } else { missing[gap].push(rank) }
   }
 

@@ -19,6 +19,11 @@ pub spec fn is_hidden(merges: [Merge], only: Selection, rank: Int) -> Bool {
   0 <= rank < merges.size and not is_shown(merges[rank], only)
 }
 
+// The ranks of the merges that are shown, from lowest to highest.
+pub spec fn shown_ranks(merges: [Merge], only: Selection) -> [Int] {
+  range_list(0, merges.size).filter(rank => not is_hidden(merges, only, rank))
+}
+
 // Whether each rank is that of a merge that's shown, and none is repeated.
 pub spec fn is_shown_order(left: [Size], merges: [Merge], only: Selection) -> Bool {
   is_order(left, merges.size) and every rank in left { not is_hidden(merges, only, rank) }

@@ -8,6 +8,7 @@ import ./listing {
 import ./merges { Merge, MergeList }
 import ./plain_text { add_line, is_at_line_start, is_one_line }
 import ./review
+import ./selection { Selection, whole_order }
 import ./spelling
 
 pub type Verdict =
@@ -48,24 +49,28 @@ spec fn is_blank(text: [[u8]]) -> Bool {
 }
 
 // Whether the line can't be read or, once they all can, is above a merge that makes its part.
-spec fn is_faulty(text: [[u8]], at: Int, merges: [Merge]) -> Bool {
-  if any other in 0..text.size { is_unreadable(text, other, merges) } {
-    return is_unreadable(text, at, merges)
+spec fn is_faulty(text: [[u8]], at: Int, merges: [Merge], only: Selection) -> Bool {
+  if any other in 0..text.size { is_unreadable(text, other, merges, only) } {
+    return is_unreadable(text, at, merges, only)
   }
 
   0 <= at < text.size
-    and not is_remark(text[at])
-    and review.is_at_fault(merges, ranks_in(text), ranks_in(text[..at]).size)
+    and rank_of(text[at]) is some(rank)
+    and is_rank_at_fault(merges, whole_order(ranks_in(text), merges, only), rank)
+}
+
+spec fn is_rank_at_fault(merges: [Merge], order: [Size], rank: Size) -> Bool {
+  any at, other in order { other == rank and review.is_at_fault(merges, order, at) }
 }
 
 // Whether the line at this position is one of the user's own, and the first of them that's at
 // fault.
-spec fn is_first_fault(lines: [[u8]], at: Int, merges: [Merge]) -> Bool {
+spec fn is_first_fault(lines: [[u8]], at: Int, merges: [Merge], only: Selection) -> Bool {
   0 <= at < lines.size
     and not is_only_ours(lines[at])
-    and is_faulty(own_lines(lines), own_lines(lines[..at]).size, merges)
+    and is_faulty(own_lines(lines), own_lines(lines[..at]).size, merges, only)
     and every above in 0..own_lines(lines[..at]).size {
-      not is_faulty(own_lines(lines), above, merges)
+      not is_faulty(own_lines(lines), above, merges, only)
     }
 }
 
@@ -75,16 +80,16 @@ spec fn is_given_back(given: [u8], line: [u8], has_fault: Bool) -> Bool {
 }
 
 // Whether it's the user's text below one line of ours, with a comment on just the faulty lines.
-pub spec fn is_refusal_of(saved: Str, merges: [Merge], marked: [u8]) -> Bool {
+pub spec fn is_refusal_of(saved: Str, merges: [Merge], only: Selection, marked: [u8]) -> Bool {
   text = own_lines(saved_lines(saved))
   given = marked.line_list()
   given.size == text.size + 1 and given[0].starts_with(marker) and every at, line in text {
-    is_given_back(given[at + 1], line, is_faulty(text, at, merges))
+    is_given_back(given[at + 1], line, is_faulty(text, at, merges, only))
   }
 }
 
-pub spec fn is_outcome_of(saved: Str, merges: [Merge], outcome: Outcome) -> Bool {
-  order = ranks_in(saved_lines(saved))
+pub spec fn is_outcome_of(saved: Str, merges: [Merge], only: Selection, outcome: Outcome) -> Bool {
+  order = whole_order(ranks_in(saved_lines(saved)), merges, only)
   is_cascade(merges, order, outcome.fates)
     and review.has_causes(merges, outcome.fates)
     and outcome.old_ranks == order.filter(rank => outcome.fates[rank] == :kept)
@@ -92,18 +97,21 @@ pub spec fn is_outcome_of(saved: Str, merges: [Merge], outcome: Outcome) -> Bool
       == order.filter(rank => outcome.fates[rank] == :kept).map(rank => merges[rank])
 }
 
-pub fn judge(saved: Str, list: MergeList) -> Verdict {
+pub fn judge(saved: Str, list: MergeList, only: Selection) -> Verdict {
   claim if result is :accepted(outcome) {
     every merge in outcome.survivors.merges { list.merges.has(merge) }
   }
 
   // What's accepted is the cascade of the lines that were left in the text, in their order.
-  claim if result is :accepted(outcome) { is_outcome_of(saved, list.merges, outcome) }
+  claim if result is :accepted(outcome) { is_outcome_of(saved, list.merges, only, outcome) }
 
-  // A merge counts as deleted exactly when no line of the text begins with its rank.
+  // A merge counts as deleted exactly when it's shown, and no line of the text begins with its
+  // rank.
   claim if result is :accepted(outcome) {
     every rank, fate in outcome.fates {
-      (fate == :deleted) == every line in saved_lines(saved) { rank_of(line) != rank }
+      (fate == :deleted)
+        == (selection.is_shown(list.merges[rank], only)
+          and every line in saved_lines(saved) { rank_of(line) != rank })
     }
   }
 
@@ -111,44 +119,47 @@ pub fn judge(saved: Str, list: MergeList) -> Verdict {
   spec own = own_lines(saved_lines(saved))
   claim (result is :canceled) == is_blank(own)
   claim (result is :refused(_, _))
-    == (not is_blank(own) and any at in 0..own.size { is_faulty(own, at, list.merges) })
-  claim if result is :refused(marked, _) { is_refusal_of(saved, list.merges, marked) }
+    == (not is_blank(own) and any at in 0..own.size { is_faulty(own, at, list.merges, only) })
+  claim if result is :refused(marked, _) { is_refusal_of(saved, list.merges, only, marked) }
   claim if result is :refused(_, first) {
-    is_first_fault(saved_lines(saved), first.line, list.merges)
+    is_first_fault(saved_lines(saved), first.line, list.merges, only)
   }
 
   // The text that we write, saved as it is, gives the same list.
-  claim if is_listing_of(saved.line_list(), list.merges) {
+  claim if is_listing_of(saved.line_list(), list.merges, only) {
     result is :accepted(outcome) and outcome.survivors.merges == list.merges
   }
 
-  proof if is_listing_of(saved.line_list(), list.merges) { listing_is_unedited(saved, list.merges) }
+  proof if is_listing_of(saved.line_list(), list.merges, only) {
+    listing_is_unedited(saved, list.merges, only)
+  }
+
   lines = lines_in(saved)
   text = without_refusals(lines)
   if text.all(line => line.is_blank()) { return :canceled }
 
-  edited = listing.read_edit(text, list.merges) catch complaints {
+  edited = listing.read_edit(text, list.merges, only) catch complaints {
     return :refused(with_refusals(text, complaints.lines), first_of(complaints.lines, lines))
   }
 
-  prove every at in 0..text.size {
-    is_faulty(text, at, list.merges) == any position, line in edited.lines {
-      line == at and review.is_at_fault(list.merges, edited.order, position)
-    }
-  }
-
-  outcome = review.decide(list, edited.order) catch refused {
+  order = only.arrange(edited.order, list.merges)
+  outcome = review.decide(list, order) catch refused {
+    // A merge that's built on a shown one is shown too, so each of these has a line.
+    line_of = edited.lines_by_rank()
     complaints = refused.lines.map(line => Complaint {
-      line: edited.lines[line.at],
+      line: line_of[order[line.at]],
       reason: "it's above merge {line.maker}, which makes its part {spelling.readable(line.part)}",
     })
 
-    prove every at in 0..text.size { is_faulty(text, at, list.merges) == is_named(complaints, at) }
+    prove every at in 0..text.size {
+      is_faulty(text, at, list.merges, only) == is_named(complaints, at)
+    }
+
     prove is_named(complaints, complaints[0].line)
     return :refused(with_refusals(text, complaints), first_of(complaints, lines))
   }
 
-  proof own_lines_keep_ranks(saved_lines(saved), list.merges)
+  proof own_lines_keep_ranks(saved_lines(saved), list.merges, only)
   :accepted(outcome)
 }
 

@@ -3,12 +3,12 @@ import ./samples { list_of }
 fn sample() -> MergeList { list_of("a b, ab c, c d") }
 
 fn refusal_of(saved: Str) -> Text {
-  :refused(text, _) = judge(saved, sample()) else panic("the text wasn't refused")
+  :refused(text, _) = judge(saved, sample(), Selection {}) else panic("the text wasn't refused")
   text
 }
 
 fn survivors_of(saved: Str) -> List<Text> {
-  :accepted(outcome) = judge(saved, sample()) else panic("the text wasn't accepted")
+  :accepted(outcome) = judge(saved, sample(), Selection {}) else panic("the text wasn't accepted")
   outcome.survivors.merges.map(merge => merge.token.utf8_lossy())
 }
 
@@ -42,7 +42,7 @@ test "comments don't pile up when a text is refused again" (noise: Text) {
 }
 
 test "an empty text cancels, but comments alone delete every merge" {
-  expect judge(each("", " \n\n", "\u{feff}"), sample()) is :canceled
+  expect judge(each("", " \n\n", "\u{feff}"), sample(), Selection {}) is :canceled
   expect survivors_of("# rank left right fired\n") == []
 }
 
@@ -61,8 +61,11 @@ test "a text that's saved with carriage returns for line endings keeps its merge
 }
 
 test "the top comment points to the first of several misplaced lines" {
-  :refused(text, _) = judge("# mine\n1 ab c 99\n\n2 ab d 98\n0 a b 100", list_of("a b, ab c, ab d"))
-    else panic("the text wasn't refused")
+  :refused(text, _) = judge(
+    "# mine\n1 ab c 99\n\n2 ab d 98\n0 a b 100",
+    list_of("a b, ab c, ab d"),
+    Selection {},
+  ) else panic("the text wasn't refused")
   expect text.lines() == [
     "# REFUSED because of 2 marked lines, starting at line 3. Mend the text, or quit to give up.",
     "# mine",
@@ -82,5 +85,5 @@ test "the first line at fault is counted in the text as it was saved" {
     ("{marker} a\n0 a b 100  {marker} b\n {marker} c\noops\n{marker} d", 3),
   )
 
-  expect judge(saved, sample()) is :refused(_, first) and first.line == line
+  expect judge(saved, sample(), Selection {}) is :refused(_, first) and first.line == line
 }

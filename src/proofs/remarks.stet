@@ -9,16 +9,18 @@ pub spec fn only_adds_remarks(text: [[u8]], old_text: [[u8]]) -> Bool {
     and every line in old_text { line.size == 0 or text.has(line) }
 }
 
-pub proof fn remarks_change_nothing(saved: Str, again: Str, list: MergeList) {
+pub proof fn remarks_change_nothing(saved: Str, again: Str, list: MergeList, only: Selection) {
   require only_adds_remarks(own_lines(saved_lines(again)), own_lines(saved_lines(saved)))
-  claim if judge(saved, list) is :accepted(outcome) { judge(again, list) == :accepted(outcome) }
+  claim if judge(saved, list, only) is :accepted(outcome) {
+    judge(again, list, only) == :accepted(outcome)
+  }
 
   first = own_lines(saved_lines(saved))
   second = own_lines(saved_lines(again))
   live_lines_have_the_ranks(first)
   live_lines_have_the_ranks(second)
-  faults_are_in_live_lines(first, list.merges)
-  faults_are_in_live_lines(second, list.merges)
+  faults_are_in_live_lines(first, list.merges, only)
+  faults_are_in_live_lines(second, list.merges, only)
   prove if not is_blank(first) { not is_blank(second) }
 }
 
@@ -32,36 +34,36 @@ proof fn live_lines_have_the_ranks(text: [[u8]]) {
   prove if is_remark(last) { rank_of(last) is none }
 }
 
-spec fn is_readable(text: [[u8]], merges: [Merge]) -> Bool {
-  every at in 0..text.size { not is_unreadable(text, at, merges) }
+spec fn is_readable(text: [[u8]], merges: [Merge], only: Selection) -> Bool {
+  every at in 0..text.size { not is_unreadable(text, at, merges, only) }
 }
 
-proof fn faults_are_in_live_lines(text: [[u8]], merges: [Merge]) {
-  claim (every at in 0..text.size { not is_faulty(text, at, merges) })
-    == (is_readable(live_lines(text), merges)
+proof fn faults_are_in_live_lines(text: [[u8]], merges: [Merge], only: Selection) {
+  claim (every at in 0..text.size { not is_faulty(text, at, merges, only) })
+    == (is_readable(live_lines(text), merges, only)
       and every at in 0..ranks_in(text).size { not review.is_at_fault(merges, ranks_in(text), at) })
 
-  live_lines_read_alike(text, merges)
-  if is_readable(text, merges) { ranks_have_lines(text) }
+  live_lines_read_alike(text, merges, only)
+  if is_readable(text, merges, only) { ranks_have_lines(text) }
 }
 
-proof fn live_lines_read_alike(text: [[u8]], merges: [Merge]) {
+proof fn live_lines_read_alike(text: [[u8]], merges: [Merge], only: Selection) {
   decreases text.size
-  claim is_readable(live_lines(text), merges) == is_readable(text, merges)
+  claim is_readable(live_lines(text), merges, only) == is_readable(text, merges, only)
 
   last = text.last() else return
   above = text[..text.size - 1]
-  live_lines_read_alike(above, merges)
-  readable_grows(above, last, merges)
-  readable_grows(live_lines(above), last, merges)
+  live_lines_read_alike(above, merges, only)
+  readable_grows(above, last, merges, only)
+  readable_grows(live_lines(above), last, merges, only)
   live_lines_have_the_ranks(above)
 }
 
-proof fn readable_grows(above: [[u8]], last: [u8], merges: [Merge]) {
-  claim is_readable(above + [last], merges)
-    == (is_readable(above, merges)
+proof fn readable_grows(above: [[u8]], last: [u8], merges: [Merge], only: Selection) {
+  claim is_readable(above + [last], merges, only)
+    == (is_readable(above, merges, only)
       and (is_remark(last)
-        or (is_listed(last, merges)
+        or (is_listed(last, merges, only)
           and rank_of(last) is some(rank)
           and not ranks_in(above).has(rank))))
 

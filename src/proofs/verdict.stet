@@ -2,8 +2,8 @@
 // write is read as no edit at all.
 part of verdict
 
-proof fn own_lines_keep_ranks(lines: [[u8]], merges: [Merge]) {
-  require every line in own_lines(lines) { is_remark(line) or is_listed(line, merges) }
+proof fn own_lines_keep_ranks(lines: [[u8]], merges: [Merge], only: Selection) {
+  require every line in own_lines(lines) { is_remark(line) or is_listed(line, merges, only) }
   decreases lines.size
   claim ranks_in(own_lines(lines)) == ranks_in(lines)
 
@@ -11,12 +11,12 @@ proof fn own_lines_keep_ranks(lines: [[u8]], merges: [Merge]) {
   above = lines[..lines.size - 1]
   prove own_lines(lines)
     == own_lines(above) + (if is_only_ours(last) { [] } else { [own_part(last)] })
-  own_lines_keep_ranks(above, merges)
-  own_part_keeps_rank(last, merges)
+  own_lines_keep_ranks(above, merges, only)
+  own_part_keeps_rank(last, merges, only)
 }
 
-proof fn own_part_keeps_rank(line: [u8], merges: [Merge]) {
-  require is_remark(own_part(line)) or is_listed(own_part(line), merges)
+proof fn own_part_keeps_rank(line: [u8], merges: [Merge], only: Selection) {
+  require is_remark(own_part(line)) or is_listed(own_part(line), merges, only)
   claim rank_of(own_part(line)) == rank_of(line)
 
   own = own_part(line)
@@ -37,12 +37,12 @@ proof fn own_part_keeps_rank(line: [u8], merges: [Merge]) {
   }
 }
 
-proof fn listing_is_unedited(saved: Str, merges: [Merge]) {
-  require is_listing_of(saved.line_list(), merges)
+proof fn listing_is_unedited(saved: Str, merges: [Merge], only: Selection) {
+  require is_listing_of(saved.line_list(), merges, only)
 
   spec text = own_lines(saved_lines(saved))
   claim not is_blank(text) and review.is_unedited(ranks_in(text), merges.size)
-  claim every at in 0..text.size { not is_unreadable(text, at, merges) }
+  claim every at in 0..text.size { not is_unreadable(text, at, merges, only) }
 
   lines = saved.line_list()
   top = lines.size - merges.size
@@ -57,7 +57,7 @@ proof fn listing_is_unedited(saved: Str, merges: [Merge]) {
   }
 
   prove every at in top..text.size {
-    rank_of(text[at]) == at - top and is_listed(text[at], merges)
+    rank_of(text[at]) == at - top and is_listed(text[at], merges, only)
   }
 
   ranks_count_up(text, top)
