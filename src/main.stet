@@ -226,7 +226,7 @@ data Stop {
 // The user's latest text, which is copied to a draft whenever it changes.
 data Work {
   text: Text,
-  list_stamp: Text,
+  stamps: List<Text>,
   draft: Path,
   draft_error: io.Error? = none,  // Why the draft doesn't have this text.
 }
@@ -269,7 +269,7 @@ fn editor_failure(status: exec.ExitStatus) -> Text {
   }
 }
 
-fn open_editor(text: Str, list_stamp: Str) -> Text {
+fn open_editor(text: Str, stamps: [Text]) -> Text {
   edited = user.any_editor(text, io.temp_folder(), ".txt") catch e {
     fail not_saved("couldn't pass the text to or from the editor: {e.unquoted()}")
   }
@@ -279,8 +279,8 @@ fn open_editor(text: Str, list_stamp: Str) -> Text {
     :no_editor => fail cannot_start("set VISUAL or EDITOR to your editor's command, such as nano")
     :failed(status) => fail not_saved("{editor_failure(status)}, so nothing was written")
     :draft_left(draft, status) => {
-      // The user may have deleted its stamp. The draft is worth naming even if this fails.
-      save_draft(draft, read_draft(draft), list_stamp) catch _ {}
+      // The user may have deleted its stamps. The draft is worth naming even if this fails.
+      save_draft(draft, read_draft(draft), stamps) catch _ {}
       fail Stop { ..not_saved("{editor_failure(status)}, so nothing was written"), draft }
     }
   }
@@ -315,7 +315,7 @@ fn edit_until_accepted(list: MergeList, only: Selection, edit work: Work) -> Out
     }
 
     opened = copy work.text
-    work.keep(open_editor(opened, work.list_stamp))
+    work.keep(open_editor(opened, work.stamps))
     match verdict.judge(work.text, list, only) {
       :accepted(outcome) => return outcome
       :canceled => fail not_saved("the text is empty, so nothing was written")
@@ -397,11 +397,11 @@ fn new_draft_path() -> Path {
 // An editor may have written it, so its bytes are taken as those of a saved text are.
 fn read_draft(draft: Path) -> Text { io.read(draft).utf8_lossy() }
 
-fn save_draft(draft: Path, text: Str, list_stamp: Str) {
-  io.save_private(draft, stamp.added(text, list_stamp))
+fn save_draft(draft: Path, text: Str, stamps: [Text]) {
+  io.save_private(draft, stamp.added(text, stamps))
 }
 
-fn resumed_text(draft: Path, list_stamp: Str) -> Text {
+fn resumed_text(draft: Path, list: MergeList, list_stamp: Str, only: Selection) -> Text {
   text = read_draft(draft) catch e { fail cannot_start(e.unquoted()) }
   if stamp.is_for_another_list(text, list_stamp) {
     fail cannot_start(
@@ -410,7 +410,27 @@ fn resumed_text(draft: Path, list_stamp: Str) -> Text {
     )
   }
 
+  check_selection(draft, text, list, only)
   text
+}
+
+fn check_selection(draft: Path, text: Str, list: MergeList, only: Selection) {
+  selections = stamp.selections_in(text)
+  if selections.first_where(named => not stamp.names(named, only)) is some(other) {
+    fail cannot_start(
+      "{draft.display()} says that it only shows the merges with {other}, so it needs the same "
+        + "--only as it was made with"
+    )
+  }
+
+  // A draft of the whole list may have edits to the merges that --only would leave where they were.
+  is_unmarked = selections.is_empty() and not only.texts.is_empty()
+  if is_unmarked and listing.has_hidden_line(text, list.merges, only) {
+    fail cannot_start(
+      "{draft.display()} has merges that don't match --only. If it's a draft of the whole list, "
+        + "resume it without --only"
+    )
+  }
 }
 
 // A draft that can't be removed does no harm.
@@ -422,7 +442,7 @@ fn remove_draft(draft: Path) {
 fn Work.keep(edit self, take text: Text) {
   @text = text
   @draft_error = none
-  save_draft(@draft, @text, @list_stamp) catch e { @draft_error = e }
+  save_draft(@draft, @text, @stamps) catch e { @draft_error = e }
 }
 
 fn Work.go_back(edit self, list: MergeList, only: Selection, tried: Trial?) {
@@ -444,13 +464,13 @@ fn review(
   file: MergeFile,
   only: Selection,
   tried: Trial?,
-  list_stamp: Str,
+  stamps: [Text],
   first_text: Str,
   target: Path,
   seen: Snapshot,
   may_ask: Bool,
 ) {
-  var work = Work { text: first_text, list_stamp, draft: new_draft_path() }
+  var work = Work { text: first_text, stamps, draft: new_draft_path() }
   {
     outcome = edit_until_confirmed(file.list, only, tried, target, may_ask, edit work)
     save_list(target, seen, file.with_list(outcome.survivors))
@@ -505,16 +525,12 @@ fn run(options: Options) {
   words = read_sample(options.samples)
   tried: Trial? = if options.samples.is_empty() { none } else { trial.run(words, file.list.merges) }
   list_stamp = stamp.of(contents)
+  stamps = stamp.heading(list_stamp, only)
   text = if options.resume is some(draft) {
-    resumed_text(draft.path(), list_stamp)
+    resumed_text(draft.path(), file.list, list_stamp, only)
   } else {
     // The sample's comments make no difference to a report.
-    listing.render(
-      stamp.heading(list_stamp, only),
-      file.list.merges,
-      only,
-      if options.report { none } else { tried },
-    )
+    listing.render(stamps, file.list.merges, only, if options.report { none } else { tried })
   }
 
   may_ask = not options.yes and question.can_ask()
@@ -523,9 +539,9 @@ fn run(options: Options) {
   } else if options.report {
     print_report(file.list, only, tried, text, (options.resume else options.list).path())
   } else if options.out is some(out) and seen_out is some(seen) {
-    review(file, only, tried, list_stamp, text, out.path(), seen, may_ask)
+    review(file, only, tried, stamps, text, out.path(), seen, may_ask)
   } else {
-    review(file, only, tried, list_stamp, text, path, Snapshot { bytes: contents }, may_ask)
+    review(file, only, tried, stamps, text, path, Snapshot { bytes: contents }, may_ask)
   }
 }
 

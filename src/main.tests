@@ -323,9 +323,11 @@ test "resuming a draft doesn't delete merges that the list has gained since" wit
 // doesn't.
 type DraftSource = printed | editor_failed | editor_killed | pager_failed | pager_killed
 
-fn leave_draft(source: DraftSource, step: Str) -> Text {
+fn leave_draft(source: DraftSource, step: Str, options: Str = "") -> Text {
   if source is :printed {
-    write_file("temp/printed", run_command("merges.txt --print").stdout.replace("     3  <", "#"))
+    lines = run_command("merges.txt --print {options}").stdout.lines().map(line => "{line}\n")
+    ending = " {step.trim_prefix("drop:")}\n"
+    write_file("temp/printed", lines.filter(line => not line.ends_with(ending)).join(""))
   } else {
     settings = match source {
       :editor_failed => "EDITOR={step},fail"
@@ -334,7 +336,7 @@ fn leave_draft(source: DraftSource, step: Str) -> Text {
       else => "EDITOR={step} PAGER=slow-pager"
     }
 
-    running = start_command("{settings} merges.txt", has_terminal: true)
+    running = start_command("{settings} merges.txt {options}", has_terminal: true)
     scenarios.wait(1s)
     if running.exit_code() is none { running.signal(:kill) }
     scenarios.wait(1m)
@@ -1211,5 +1213,64 @@ test "with --only, a deleted line's place isn't shared out" with scenarios {
   with_tool(() => {
     expect report_for_only_a("a x 9\nb c 8\na b 7\nc a 6\n", draft, "abc bca cab\n")
       == CommandResult { stdout: expected }
+  })
+}
+
+// ## Drafts and --only
+
+test "a draft is resumed with the --only that it was made with, and with no other" with scenarios {
+  source = each(DraftSource.all)
+  step = each("drop:65", "type:typed")
+
+  // These two are never handed back to the program, so they rely on the listing's comments.
+  if source is :printed | :editor_killed and step != "drop:65" { return }
+
+  (only, is_same) = each(
+    ("--only '<' --only /", true),
+    ("--only / --only '<' --only /", true),
+    ("", false),
+    ("--only /", false),
+    ("--only '<' --only / --only n", false),
+  )
+
+  with_eight(() => {
+    write_file("typed", rows_of([1, 5, 7]))
+    draft = leave_draft(source, step, "--only '<' --only /")
+    ended = run_command("EDITOR=quit merges.txt --resume {draft} {only}")
+    expect read_file("merges.txt")
+      == if is_same { eight_in_order([0, 1, 2, 3, 5, 6]) } else { eight }
+    expect ended.exit_code == if is_same { 0 } else { 2 }
+    expect ended.stderr.contains("only shows the merges with < or /") == not is_same
+  })
+}
+
+test "a draft of the whole list isn't resumed with --only, which would drop some of its edits"
+    with scenarios {
+  options = each("", "--print", "--report")
+  with_eight(() => {
+    write_file("draft", "{stamp.of(eight)}\n" + rows_of([0, 1, 2, 3, 4, 5, 7]))
+    ended = run_command("EDITOR=close merges.txt --only '<' --resume draft {options}")
+    expect (ended.exit_code, ended.stdout) == (2, "") and ended.stderr.contains("without --only")
+    expect read_file("closed") is none
+  })
+}
+
+test "a text that doesn't say what it shows is taken to be for this run's --only" with scenarios {
+  with_eight(() => {
+    write_file("draft", "# Only merges with tags are junk.\n#" + rows_of([0, 1, 4, 7]))
+    expect run_command("EDITOR=quit merges.txt --only '<' --resume draft").exit_code == 0
+    expect read_file("merges.txt") == eight_in_order([0, 1, 2, 3, 4, 6, 7])
+  })
+}
+
+test "a draft that was refused for a hidden merge's line can be resumed and mended" with scenarios {
+  with_eight(() => {
+    write_file("typed", rows_of([0, 1, 4, 7]))
+    ended = run_command("EDITOR=type:typed merges.txt --only '<'")
+    draft = draft_named_in(ended.stderr) else panic("no draft was named")
+    write_file("typed", rows_of([1, 4, 7]))
+    expect run_command("EDITOR=again:type:typed merges.txt --only '<' --resume {draft}").exit_code
+      == 0
+    expect read_file("merges.txt") == eight_in_order([0, 1, 2, 3, 4, 6, 7])
   })
 }

@@ -1,5 +1,7 @@
 // The words and the lines of a text, and the facts about them that the formats' proofs need.
 
+pub const line_breaks = ascii_set("\r\n")
+
 pub spec fn is_all_space(text: [u8]) -> Bool {
   every byte in text { byte.is_space() }
 }

@@ -3,13 +3,12 @@ part proofs/reopening
 
 import ./listing { is_remark }
 import ./merges { Merge, MergeList }
-import ./plain_text { is_one_line }
+import ./plain_text { is_one_line, line_breaks }
 import ./selection { Selection }
 import ./trial { Trial }
 import ./verdict { only_adds_remarks, own_lines, own_part, saved_lines }
 
 const byte_order_mark = "\u{feff}"
-const line_breaks = ascii_set("\r\n")
 
 data Line { text: Str, ending: Str }
 

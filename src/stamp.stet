@@ -1,6 +1,8 @@
-// The comment that ties a text to the list that it came from. A text only says what's deleted by
-// leaving it out, so with any other list it would delete merges that the user never saw.
+// The comments that tie a text to the list that it came from, and to the merges that it shows. A
+// text only says what's deleted by leaving it out, so with any other list, or any other --only, it
+// would delete merges that the user never saw.
 import xxh
+import ./plain_text { line_breaks }
 import ./selection { Selection }
 import ./spelling
 
@@ -11,24 +13,34 @@ pub fn of(contents: [u8]) -> Text { "{opening} with checksum {xxh.xxh64(contents
 const selection_opening = "# Only merges with "
 const selection_closing = " are shown."
 
-// Returns none if every merge is shown.
-pub fn of_selection(only: Selection) -> Text? {
-  if only.texts.is_empty() { return none }
-  named = only.texts.map(text => spelling.readable(text)).join(" or ")
-  "{selection_opening}{named}{selection_closing}"
-}
+fn spelled(only: Selection) -> List<Text> { only.texts.map(text => spelling.readable(text)) }
 
 // The comments that a text begins with.
 pub fn heading(list_stamp: Str, only: Selection) -> List<Text> {
-  if of_selection(only) is some(line) { [list_stamp, line] } else { [list_stamp] }
+  if only.texts.is_empty() { return [list_stamp] }
+  [list_stamp, "{selection_opening}{spelled(only).join(" or ")}{selection_closing}"]
 }
 
-// Puts the stamp back if the user deleted it. It goes last, so that the lines keep their numbers.
-pub fn added(text: Str, stamp: Str) -> Text {
-  if text.contains(stamp) { return text }
-  if text.ends_with("\n") { "{text}{stamp}\n" } else { "{text}\n{stamp}\n" }
+// Puts back any stamp that the user deleted. It goes last, so that the lines keep their numbers.
+pub fn added(text: Str, stamps: [Text]) -> Text {
+  missing = stamps.filter(stamp => not text.contains(stamp)).join("\n")
+  if missing.is_empty() { return text }
+  if text.ends_with("\n") { "{text}{missing}\n" } else { "{text}\n{missing}\n" }
 }
 
 pub fn is_for_another_list(text: Str, stamp: Str) -> Bool {
   text.contains(opening) and not text.contains(stamp)
+}
+
+// What each of the text's lines about --only names, as in "> or ␣th".
+pub fn selections_in(text: Str) -> List<Str> {
+  text.split_text(selection_opening)[1..].filter_map(rest => {
+    (named, after) = rest.cut_text(selection_closing)
+    if after is none or named.bytes.find_in(line_breaks) is not none { none } else { named }
+  })
+}
+
+// Whether it names the same texts, in any order.
+pub fn names(named: Str, only: Selection) -> Bool {
+  Set.of(named.split_text(" or ").map(word => "{word}")) == Set.of(spelled(only))
 }
