@@ -70,3 +70,30 @@ for pattern, survivors in [("^ *[0-9]*77 ", expected), ("^ *[0-9]", [])]:
     run.type("y\r")
     assert run.finish() == 0
     assert contents("new") == b"".join(survivors)
+
+# Show the merges that have either of two texts, of which one isn't UTF-8.
+as_bytes = dict(zip(alphabet, visible + [byte for byte in range(256) if byte not in visible]))
+tokens = [bytes(as_bytes[letter] for letter in left + right) for left, right in pairs]
+shown = [rank for rank, token in enumerate(tokens) if b" " in token or b"\xff" in token]
+ONLY = """--only ' ' --only "$(printf '\\377')" """
+
+# Delete some of them. Then keep just those that join two bytes, upside down.
+left_over = [rank for rank in shown if rank % 100 != 77]
+simple = [rank for rank in reversed(left_over) if len(tokens[rank]) == 2]
+for kept in (left_over, simple):
+    seats = dict(enumerate(range(MERGES))) | dict.fromkeys(shown) | dict(zip(sorted(kept), kept))
+    made, expected = set(alphabet), []
+    for rank in seats.values():
+        if rank is not None and made.issuperset(pairs[rank]):
+            made.add("".join(pairs[rank]))
+            expected.append(lines[rank])
+
+    assert Session(f"merges.txt --print {ONLY} > printed", "").finish() == 0
+    printed = contents("printed").splitlines(keepends=True)
+    assert printed[1].decode() == "# Only merges with ␣ or \\xff are shown.\n"
+    assert [int(row.split()[0]) for row in printed[9:]] == shown
+    rows = dict(zip(shown, printed[9:]))
+    with open("typed", "wb") as file:
+        file.writelines(rows[rank] for rank in kept)
+    assert Session(f"merges.txt --out new --yes {ONLY}", 'cp typed "$1"').finish() == 0
+    assert contents("new") == b"".join(expected)
