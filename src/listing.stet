@@ -113,7 +113,9 @@ pub fn render(stamps: [Text], merges: [Merge], only: Selection, tried: Trial? = 
   claim is_listing_of(result.line_list(), merges, only)
 
   prove are_instructions_clean
+  prove every line in instructions { is_clean_comment(line) }
   comments = stamps + instructions
+  prove every line in comments { is_clean(line) and line.bytes[0] == '#' }
   var text = ""
   for index, line in comments {
     invariant is_at_line_start(text) and text.line_list() == comments[..index]
@@ -150,6 +152,10 @@ pub data Edit { order: List<Size>, lines: List<Size> }
 
 // The line that each rank is on.
 pub fn Edit.lines_by_rank(self) -> Map<Size, Size> {
+  proved require @lines.size == @order.size
+  proved require every at, rank in @order { not @order[..at].has(rank) }
+  claim every at, rank in @order { result.get(rank) == @lines[at] }
+
   var found = Map<Size, Size>()
   for at, rank in @order { found[rank] = @lines[at] }
 

@@ -120,6 +120,17 @@ spec fn is_token_count(count: Int, list: [Merge]) -> Bool {
   }
 }
 
+// What's shown is chosen once, by the bytes that were typed after each --only.
+claim before select(_, _) { not select called }
+claim before verdict.judge(_, _, only) { is_asked_for(only) }
+claim before listing.render(_, _, only, _) { is_asked_for(only) }
+
+spec fn is_asked_for(only: Selection) -> Bool {
+  last select(texts, _) returned chosen
+    and chosen == only
+    and any cli.read<Options>(_, _, _, _, _) returned options { options.only == texts }
+}
+
 // The sample is read once, before the editor opens.
 claim before read_sample(_) { not read_sample called and not user.any_editor called }
 
@@ -242,6 +253,10 @@ fn parse_list(path: Path, contents: [u8]) -> MergeFile {
 }
 
 fn select(texts: [cli.AnyText], list: MergeList) -> Selection {
+  claim if succeeds {
+    result.texts == texts.map(text => system.raw_name_bytes(text.text()))
+  }
+
   if texts.any(text => text.text().is_empty()) { fail cannot_start("--only can't be empty") }
 
   only = Selection { texts: texts.map(text => system.raw_name_bytes(text.text())) }

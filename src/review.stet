@@ -6,12 +6,12 @@ import ./reordering { Misplaced, is_made_below, is_misplaced }
 
 pub data Refused { lines: List<Misplaced> }
 
-spec fn is_built_on(merge: Merge, maker: Merge) -> Bool {
+pub spec fn is_built_on(merge: Merge, maker: Merge) -> Bool {
   maker.token == merge.left or maker.token == merge.right
 }
 
 // Whether the merge was deleted, or is built on one that was, directly or through other merges.
-spec fn depends_on_deleted(merges: [Merge], order: [Size], rank: Int) -> Bool {
+pub spec fn depends_on_deleted(merges: [Merge], order: [Size], rank: Int) -> Bool {
   decreases max(rank, 0)
 
   if not 0 <= rank < merges.size { return false }

@@ -1,14 +1,15 @@
 // Decides what to do with the text that the user saved.
-part proofs/verdict, proofs/remarks
+part proofs/verdict, proofs/remarks, proofs/deletions
 
-import ./cascade { Outcome, is_cascade }
+import ./cascade { Fate, Outcome, is_cascade }
 import ./listing {
-  Complaint, is_listed, is_listing_of, is_remark, is_unreadable, marker, rank_of, ranks_in,
+  Complaint, Edit, is_listed, is_listing_of, is_remark, is_unreadable, marker, rank_of, ranks_in,
 }
 import ./merges { Merge, MergeList }
 import ./plain_text { add_line, is_at_line_start, is_one_line }
+import ./reordering { Misplaced }
 import ./review
-import ./selection { Selection, whole_order }
+import ./selection { Selection, is_hidden, is_rising, shown_ranks, whole_order }
 import ./spelling
 
 pub type Verdict =
@@ -115,6 +116,15 @@ pub fn judge(saved: Str, list: MergeList, only: Selection) -> Verdict {
     }
   }
 
+  claim if result is :accepted(_) {
+    selection.is_shown_order(ranks_in(saved_lines(saved)), list.merges, only)
+  }
+
+  // No merge goes that the text didn't show.
+  claim if result is :accepted(outcome) {
+    every rank, fate in outcome.fates { fate == :kept or not is_hidden(list.merges, only, rank) }
+  }
+
   // Only a blank text cancels, and any other is accepted unless one of its lines is at fault.
   spec own = own_lines(saved_lines(saved))
   claim (result is :canceled) == is_blank(own)
@@ -143,24 +153,57 @@ pub fn judge(saved: Str, list: MergeList, only: Selection) -> Verdict {
   }
 
   order = only.arrange(edited.order, list.merges)
+  proof selection.places_are_shared_out(edited.order, list.merges, only)
+  proof selection.unedited_is_whole_list(edited.order, list.merges, only)
+  proof hidden_is_never_at_fault(list.merges, only, order)
   outcome = review.decide(list, order) catch refused {
-    // A merge that's built on a shown one is shown too, so each of these has a line.
-    line_of = edited.lines_by_rank()
-    complaints = refused.lines.map(line => Complaint {
-      line: line_of[order[line.at]],
-      reason: "it's above merge {line.maker}, which makes its part {spelling.readable(line.part)}",
-    })
-
-    prove every at in 0..text.size {
-      is_faulty(text, at, list.merges, only) == is_named(complaints, at)
-    }
-
+    complaints = complaints_about(refused.lines, order, edited)
+    proof faults_are_named(text, list.merges, only, edited, refused.lines, complaints)
     prove is_named(complaints, complaints[0].line)
     return :refused(with_refusals(text, complaints), first_of(complaints, lines))
   }
 
   proof own_lines_keep_ranks(saved_lines(saved), list.merges, only)
+  prove every rank in 0..list.merges.size {
+    if is_hidden(list.merges, only, rank) {
+      not review.depends_on_deleted(list.merges, order, rank)
+    }
+  } by {
+    hidden_depends_on_no_deletion(list.merges, only, order, rank)
+  }
+
   :accepted(outcome)
+}
+
+// Each of them has a line in the text, since a merge that's built on a shown one is shown too.
+fn complaints_about(misplaced: [Misplaced], order: [Size], edited: Edit) -> List<Complaint> {
+  proved require edited.lines.size == edited.order.size
+  proved require every at, rank in edited.order { not edited.order[..at].has(rank) }
+  proved require every line in misplaced {
+    line.at < order.size and edited.order.has(order[line.at])
+  }
+
+  claim are_complaints_about(result, misplaced, order, edited)
+  claim every complaint in result { is_one_line(complaint.reason) }
+
+  line_of = edited.lines_by_rank()
+  misplaced.map(line => Complaint {
+    line: line_of[order[line.at]],
+    reason: "it's above merge {line.maker}, which makes its part {spelling.readable(line.part)}",
+  })
+}
+
+spec fn are_complaints_about(
+  complaints: [Complaint],
+  misplaced: [Misplaced],
+  order: [Size],
+  edited: Edit,
+) -> Bool {
+  complaints.size == misplaced.size and every index, line in misplaced {
+    any at, rank in edited.order {
+      order.get(line.at) == rank and edited.lines.get(at) == complaints[index].line
+    }
+  }
 }
 
 // Some editors can end lines with a lone CR. If that didn't count, the first comment would run on

@@ -39,12 +39,12 @@ spec fn is_readable(text: [[u8]], merges: [Merge], only: Selection) -> Bool {
 }
 
 proof fn faults_are_in_live_lines(text: [[u8]], merges: [Merge], only: Selection) {
+  spec order = whole_order(ranks_in(text), merges, only)
   claim (every at in 0..text.size { not is_faulty(text, at, merges, only) })
     == (is_readable(live_lines(text), merges, only)
-      and every at in 0..ranks_in(text).size { not review.is_at_fault(merges, ranks_in(text), at) })
+      and every rank in ranks_in(text) { not is_rank_at_fault(merges, order, rank) })
 
   live_lines_read_alike(text, merges, only)
-  if is_readable(text, merges, only) { ranks_have_lines(text) }
 }
 
 proof fn live_lines_read_alike(text: [[u8]], merges: [Merge], only: Selection) {
@@ -70,19 +70,4 @@ proof fn readable_grows(above: [[u8]], last: [u8], merges: [Merge], only: Select
   prove every line in above {
     if is_remark(line) { rank_of(line) is none }
   }
-}
-
-proof fn ranks_have_lines(text: [[u8]]) {
-  decreases text.size
-  claim every position in 0..ranks_in(text).size {
-    any at in 0..text.size {
-      not is_remark(text[at]) and ranks_in(text[..at]).size == position
-    }
-  }
-
-  last = text.last() else return
-  above = text[..text.size - 1]
-  ranks_have_lines(above)
-  prove if is_remark(last) { rank_of(last) is none }
-  prove every at in 0..above.size { above[..at] == text[..at] }
 }

@@ -38,29 +38,31 @@ proof fn own_part_keeps_rank(line: [u8], merges: [Merge], only: Selection) {
 }
 
 proof fn listing_is_unedited(saved: Str, merges: [Merge], only: Selection) {
-  require is_listing_of(saved.line_list(), merges, only)
+  require is_listing_of(saved.line_list(), merges, only), Size.of(merges.size) is not none
 
   spec text = own_lines(saved_lines(saved))
-  claim not is_blank(text) and review.is_unedited(ranks_in(text), merges.size)
+  claim not is_blank(text) and ranks_in(text) == shown_ranks(merges, only)
   claim every at in 0..text.size { not is_unreadable(text, at, merges, only) }
 
   lines = saved.line_list()
-  top = lines.size - merges.size
+  ranks = shown_ranks(merges, only)
+  top = lines.size - ranks.size
   prove saved.lines() == lines
   clean_lines_are_kept(saved.lines())
   prove text == lines
   prove utf8_chars(text[0])[0] == '#'
   prove every at in 0..top { is_remark(text[at]) and rank_of(text[at]) is none }
 
-  prove every rank in 0..merges.size { rank_of(text[top + rank]) == rank } by {
-    number_reads_back(rank, 0)
+  prove every at in 0..ranks.size { rank_of(text[top + at]) == ranks[at] } by {
+    number_reads_back(ranks[at], 0)
   }
 
   prove every at in top..text.size {
-    rank_of(text[at]) == at - top and is_listed(text[at], merges, only)
+    rank_of(text[at]) == ranks[at - top] and is_listed(text[at], merges, only)
   }
 
-  ranks_count_up(text, top)
+  selection.shown_ranks_rise(merges, only, merges.size)
+  ranks_are_read(text, top, ranks)
 }
 
 proof fn clean_lines_are_kept(lines: [Str]) {
@@ -75,14 +77,89 @@ proof fn clean_lines_are_kept(lines: [Str]) {
   prove own_part(last) == last
 }
 
-proof fn ranks_count_up(text: [[u8]], top: Int) {
-  require top >= 0
+proof fn ranks_are_read(text: [[u8]], top: Int, ranks: [Int]) {
+  require top >= 0, ranks.size == max(text.size - top, 0)
   require every at, line in text {
-    if at < top { rank_of(line) is none } else { rank_of(line) == at - top }
+    if at < top { rank_of(line) is none } else { rank_of(line) == ranks[at - top] }
   }
 
   decreases text.size
-  claim review.is_unedited(ranks_in(text), max(text.size - top, 0))
+  claim ranks_in(text) == ranks
 
-  if text.size > 0 { ranks_count_up(text[..text.size - 1], top) }
+  if text.size > 0 {
+    ranks_are_read(text[..text.size - 1], top, ranks[..max(ranks.size - 1, 0)])
+  }
+}
+
+proof fn hidden_is_never_at_fault(merges: [Merge], only: Selection, order: [Size]) {
+  require selection.keeps_hidden_order(order, merges, only)
+  claim every at, rank in order {
+    if review.is_at_fault(merges, order, at) { not is_hidden(merges, only, rank) }
+  }
+
+  prove every rank in 0..merges.size {
+    every maker in 0..merges.size {
+      if review.is_built_on(merges[rank], merges[maker]) and is_hidden(merges, only, rank) {
+        is_hidden(merges, only, maker)
+      }
+    }
+  } by {
+    selection.built_on_shown_is_shown(merges[rank], merges[maker], only)
+  }
+}
+
+proof fn hidden_depends_on_no_deletion(merges: [Merge], only: Selection, order: [Size], rank: Int) {
+  require every other in 0..merges.size {
+    if is_hidden(merges, only, other) {
+      any line in order { line == other }
+    }
+  }
+
+  decreases max(rank, 0)
+  claim if is_hidden(merges, only, rank) { not review.depends_on_deleted(merges, order, rank) }
+
+  if not is_hidden(merges, only, rank) { return }
+  prove every maker in 0..rank {
+    if review.is_built_on(merges[rank], merges[maker]) {
+      not review.depends_on_deleted(merges, order, maker)
+    }
+  } by {
+    selection.built_on_shown_is_shown(merges[rank], merges[maker], only)
+    hidden_depends_on_no_deletion(merges, only, order, maker)
+  }
+}
+
+proof fn faults_are_named(
+  text: [[u8]],
+  merges: [Merge],
+  only: Selection,
+  edited: Edit,
+  misplaced: [Misplaced],
+  complaints: [Complaint],
+) {
+  spec order = whole_order(ranks_in(text), merges, only)
+
+  require is_readable(text, merges, only), listing.is_edit_of(text, edited)
+  require cascade.is_order(edited.order, merges.size)
+  require are_complaints_about(complaints, misplaced, order, edited)
+  require every line in misplaced {
+    line.at < order.size and review.is_at_fault(merges, order, line.at)
+  }
+
+  require every at in 0..order.size {
+    if review.is_at_fault(merges, order, at) {
+      any line in misplaced { line.at == at }
+    }
+  }
+
+  claim every complaint in complaints { complaint.line < text.size }
+  claim every at in 0..text.size {
+    is_faulty(text, at, merges, only) == is_named(complaints, at)
+  }
+
+  prove every line in text {
+    if is_remark(line) { rank_of(line) is none }
+  }
+
+  prove every complaint in complaints { is_faulty(text, complaint.line, merges, only) }
 }
