@@ -286,7 +286,6 @@ pub fn read_edit(text: [Str], merges: [Merge], only: Selection) -> Edit {
   var order = List<Size>(), lines = List<Size>(), complaints = List<Complaint>()
   var seen = Set<Size>()
   for index, line in text {
-    invariant every rank in order { seen.has(rank) }
     invariant every rank: Size {
       seen.has(rank) == any above in 0..index {
         is_listed(text[above], merges, only) and rank_of(text[above]) == rank
@@ -304,8 +303,6 @@ pub fn read_edit(text: [Str], merges: [Merge], only: Selection) -> Edit {
     }
 
     invariant if complaints.is_empty() { is_edit_of(text[..index], Edit { order, lines }) }
-    invariant if complaints.is_empty() { order == ranks_in(text[..index]) }
-    invariant every complaint in complaints { is_one_line(complaint.reason) }
 
     prove if is_remark(line) { rank_of(line) is none }
     found = rank_on(line, merges, only) catch bad {

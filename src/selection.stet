@@ -99,7 +99,6 @@ pub proof fn places_are_shared_out(left: [Size], merges: [Merge], only: Selectio
 
   placed_has_each_rank(left, merges, only, merges.size)
   placed_fills_places(left, merges, only, merges.size)
-  prove count_below(left, merges.size) == left.size
 }
 
 // So deleting or moving a line can't take a part from a merge that's hidden.
@@ -117,7 +116,6 @@ pub fn Selection.arrange(self, left: [Size], merges: [Merge]) -> List<Size> {
 
   var is_left = List.filled(merges.size, false)
   for at, rank in left {
-    invariant is_left.size == merges.size
     invariant every place, is_found in is_left { is_found == left[..at].has(place) }
 
     is_left[rank] = true
@@ -127,8 +125,6 @@ pub fn Selection.arrange(self, left: [Size], merges: [Merge]) -> List<Size> {
   for place, merge in merges {
     invariant order == placed(left, merges, self, place) and next == count_below(left, place)
 
-    proof count_steps(left, merges.size, place)
-    prove is_left[place] == left.has(place) and count_below(left, place + 1) <= left.size
     if not @shows(merge) {
       order.push(place)
     } else if is_left[place] {

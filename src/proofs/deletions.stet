@@ -30,7 +30,6 @@ pub proof fn same_deletions_leave_same_list(
     rank => is_hidden(list.merges, only, rank) or any line in some_left { line == rank },
     rank => is_hidden(list.merges, Selection {}, rank) or any line in all_left { line == rank },
   )
-  prove whole_order(some_left, list.merges, only) == all_left
   cascades_agree(list.merges, all_left, with_only.fates, without.fates, all_left.size)
   filter_same(
     all_left,

@@ -15,12 +15,6 @@ proof fn count_steps(left: [Size], size: Int, place: Int) {
 proof fn sorted_ranks_count_up(left: [Size], at: Int) {
   require is_rising(left), 0 <= at < left.size
   claim count_below(left, left[at]) == at
-
-  count_join(left[..at], left[at..], rank => rank < left[at])
-  filter_all(left[..at], rank => rank < left[at])
-  filter_is(left[..at], rank => rank < left[at])
-  count_range(left[at..], rank => rank < left[at])
-  prove left == left[..at] + left[at..]
 }
 
 proof fn placed_has_each_rank(left: [Size], merges: [Merge], only: Selection, end: Size) {
@@ -55,7 +49,6 @@ proof fn placed_fills_places(left: [Size], merges: [Merge], only: Selection, end
 
   if end == 0 { return }
   placed_fills_places(left, merges, only, end - 1)
-  count_steps(left, merges.size, end - 1)
   if is_rising(left) and left.find_where(rank => rank == end - 1) is some(at) {
     sorted_ranks_count_up(left, at)
   }
@@ -78,8 +71,4 @@ pub proof fn unedited_is_whole_list(left: [Size], merges: [Merge], only: Selecti
   if left != shown_ranks(merges, only) { return }
   shown_ranks_rise(merges, only, merges.size)
   places_are_shared_out(left, merges, only)
-  prove every rank in 0..merges.size {
-    range_list(0, merges.size)[rank] == rank
-      and (is_hidden(merges, only, rank) or any line in left { line == rank })
-  }
 }

@@ -47,7 +47,6 @@ proof fn listing_is_unedited(saved: Str, merges: [Merge], only: Selection) {
   lines = saved.line_list()
   ranks = shown_ranks(merges, only)
   top = lines.size - ranks.size
-  prove saved.lines() == lines
   clean_lines_are_kept(saved.lines())
   prove text == lines
   prove utf8_chars(text[0])[0] == '#'
@@ -96,16 +95,6 @@ proof fn hidden_is_never_at_fault(merges: [Merge], only: Selection, order: [Size
   claim every at, rank in order {
     if review.is_at_fault(merges, order, at) { not is_hidden(merges, only, rank) }
   }
-
-  prove every rank in 0..merges.size {
-    every maker in 0..merges.size {
-      if review.is_built_on(merges[rank], merges[maker]) and is_hidden(merges, only, rank) {
-        is_hidden(merges, only, maker)
-      }
-    }
-  } by {
-    selection.built_on_shown_is_shown(merges[rank], merges[maker], only)
-  }
 }
 
 proof fn hidden_depends_on_no_deletion(merges: [Merge], only: Selection, order: [Size], rank: Int) {
@@ -124,6 +113,7 @@ proof fn hidden_depends_on_no_deletion(merges: [Merge], only: Selection, order: 
       not review.depends_on_deleted(merges, order, maker)
     }
   } by {
+    // Whatever makes a hidden merge's part is hidden too.
     selection.built_on_shown_is_shown(merges[rank], merges[maker], only)
     hidden_depends_on_no_deletion(merges, only, order, maker)
   }
@@ -160,6 +150,4 @@ proof fn faults_are_named(
   prove every line in text {
     if is_remark(line) { rank_of(line) is none }
   }
-
-  prove every complaint in complaints { is_faulty(text, complaint.line, merges, only) }
 }
