@@ -2,7 +2,6 @@
 // text only says what's deleted by leaving it out, so with any other list, or any other --only, it
 // would delete merges that the user never saw.
 import xxh
-import ./plain_text { line_breaks }
 import ./selection { Selection }
 import ./spelling
 
@@ -32,11 +31,16 @@ pub fn is_for_another_list(text: Str, stamp: Str) -> Bool {
   text.contains(opening) and not text.contains(stamp)
 }
 
+fn is_one_word(text: Str) -> Bool {
+  not text.is_empty() and not text.bytes.any(byte => byte.is_space())
+}
+
 // What each of the text's lines about --only names, as in "> or ␣th".
 pub fn selections_in(text: Str) -> List<Str> {
   text.split_text(selection_opening)[1..].filter_map(rest => {
     (named, after) = rest.cut_text(selection_closing)
-    if after is none or named.bytes.find_in(line_breaks) is not none { none } else { named }
+    is_ours = after is not none and named.split_text(" or ").all(word => is_one_word(word))
+    if is_ours { named } else { none }
   })
 }
 

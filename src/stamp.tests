@@ -23,7 +23,9 @@ test "a text's line about --only names its own texts, and no others" (
 ) {
   second = each("or", "are", "shown.", " or ", "# Only merges with ", "\n")
   only = Selection { texts: [first, second.bytes, second.bytes] }
-  [named] = selections_in(added(text, heading(of(""), only))) else panic("there's one such line")
+  stamps = heading(of(""), only)
+  [named] = selections_in(stamps.join("\n")) else panic("there's one such line")
+  expect selections_in(added(text, stamps)).has(named)
   expect names(named, only) and not names(named, Selection {})
   expect names(named, Selection { texts: [second.bytes, other] }) == (other == first)
 }
@@ -31,4 +33,5 @@ test "a text's line about --only names its own texts, and no others" (
 test "a line about --only is found wherever it's put, but a comment that only begins like one isn't" {
   expect selections_in("0 a b 1 # Only merges with a or ␣b are shown. # Delete\r") == ["a or ␣b"]
   expect selections_in("# Only merges with tags are junk.\n# Tags are shown.\n") == []
+  expect selections_in("# Only merges with {each("", "a or ", "html tags")} are shown.") == []
 }
