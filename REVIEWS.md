@@ -51,3 +51,47 @@ These look deliberate, but could hurt.
   so the list was replaced as it appeared, with no chance to read it.
 - **Should a draft that was cut short be noticed?** One that's cut at the end of a line, or within its comments, deletes
   every merge after the cut. The report lists them.
+
+## 2027-01-07, a second review, at 09fbc52
+One small bug, a close relative of bug 1 above. The code hasn't changed since that review, so its bugs are still open.
+
+### What I tried
+- 2,000 random sessions on a terminal, each of up to eight edits, with refusals, `e`, restored lines, `n` and `--resume`,
+  all three line endings and often `--only`. A separate model agreed on the reopened text, the lines marked, the
+  question's count, the percentage, the report's last two sections and the bytes written.
+- Every Unicode character in a sample, against GPT-2's pattern in Python's `regex`, and as a token, saved unedited.
+- ed, vi, vim in the C locale, an editor that doesn't wait, `more`, `less -K` and a missing pager. Ctrl-C, Ctrl-\ and
+  SIGTERM while the editor was open, and Ctrl-C and SIGTERM in the pager.
+- Options before the list, TEXTs such as `-h` and `-->` in runs that write, a list or a sample from a pipe, very long
+  and non-UTF-8 file names, a hard link, the list's mode and attributes, and a full or closed standard output.
+- `e` and a refusal on 200,000 lines, each in under 1 s. 5,000 sample files, a cascade 5,000 deep, and 20 MB of random
+  bytes, each in under 3 s. A sample of 500 MB took 8 s and 1.8 GB.
+
+### Bugs
+The examples use README.md's five merges, with vim as the editor.
+
+**1. Canceling a refused text, but leaving its top line, offers a draft that deletes every merge.** The editor doesn't
+have to fail, and the file isn't empty, so mending bug 1 above may not mend this.
+- Input: run `merge-review merges.txt`, and type `:$m0` and `:wq`. The text reopens, refused. Type `jdG` and `:wq`, which
+  leaves just the line `# REFUSED because of line 2. …`.
+- Right answer: no draft, or one that still cancels. The run itself takes this text as empty, and so does `--report`,
+  which exits with 1 on it. NOTES.md says that a run removes its draft if there's no work in it.
+- What it did: it said "the text is empty, so nothing was written", and then "Your text was kept. To go on with it, add
+  --resume …". `--report` on that draft exits with 0, and says "5 merges: 5 deleted". Resuming it with `--yes`, and
+  leaving vim by `:q!`, replaced merges.txt with a list of no merges. With `--only`, it deletes all that were shown.
+
+### For the owner to decide
+These look deliberate, but could hurt.
+- **Should an unedited text replace an existing `--out` file without the question?** Prune into `--out pruned.txt`. Run
+  the same command again, and leave vim by `:q!`. pruned.txt is replaced with the unpruned list, unasked, and the earlier
+  work is gone, since its draft was removed when it was written. An editor that doesn't wait does the same. The ticket
+  says not to ask if every merge stays in its old order, but that's only harmless when the list goes to its own file.
+  If there is an edit, the question doesn't say that the file exists, so a second `--only` pass undoes the first.
+- **Should canceling after `e` throw away the edit that was reported?** Save an edit, answer `e`, and delete all of the
+  text. No draft is left, whereas `n` keeps one. The editor's help gives that as the way to cancel.
+- **Should a note that's typed at the end of a refused line be kept?** `A  # keep, for HTML` puts it after the
+  `# REFUSED` comment, and it's taken out with that comment, from the reopened text and from the draft.
+- **Should a sample that isn't UTF-8 text get a warning?** README.md's a.txt, gzipped or as UTF-16, marks all five merges
+  `# unused`, which invites deleting good ones.
+- **Should the draft be checked before it's named?** If the temporary folder is cleared while the question waits, `n`
+  says "Your text was kept", and names a file that isn't there.
