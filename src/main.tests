@@ -659,6 +659,29 @@ test "a list with only some counts, or with tokens that look alike, is shown as 
   })
 }
 
+// ## An --out that already exists
+
+const three = "#version: 0.2\nĠ t 90\nh e 80\nĠt he 70\n"
+
+fn asked_to_replace(count: Int) -> Text {
+  "pruned.txt already exists. Replace it with {count} merges? [y]es, [e]dit again, [n]o: "
+}
+
+test "a pruned list isn't replaced by the unedited one until the user says yes" with scenarios {
+  (line, exit_code, expected) = each(("y", 0, five), ("n", 1, three))
+  with_tool(() => {
+    write_file("merges.txt", five)
+    answer(start_on_terminal("EDITOR=drop:60 merges.txt --out pruned.txt"), "y")
+    running = start_on_terminal("EDITOR=quit merges.txt --out pruned.txt")
+    expect read_file("pruned.txt") == three
+    answer(running, "e")
+    expect running.terminal_output() == asked_to_replace(5).repeat(2)
+    answer(running, line)
+    expect running.exit_code() == exit_code and read_file("pruned.txt") == expected
+    expect (draft_named_in(running.terminal_output()) is none) == (line == "y")
+  })
+}
+
 // ## The sample
 
 const saw_the_tag = "he saw the <p> tag then the end\n"
