@@ -83,6 +83,14 @@ claim before Snapshot.replace_if_unchanged(_, _, written) {
       or after show_report(_, _) returned _ { last question.ask returned :yes })
 }
 
+// A file that exists is only given other bytes after a yes, if there's anyone to ask.
+claim before Snapshot.replace_if_unchanged(seen, _, written) {
+  seen.bytes is none
+    or seen.bytes == written
+    or is_unattended()
+    or after show_report(_, _) returned _ { last question.ask returned :yes }
+}
+
 spec fn is_unattended() -> Bool {
   (any cli.read<Options>(_, _, _, _, _) returned options { options.yes })
     or question.can_ask returned false
