@@ -21,6 +21,7 @@
 12. "After" is true of the list that's written: if I try that list on the same sample, it's the "before".
 13. With `--only`, the list's text has a line for every merge that matches, and for no other.
 14. Deleting the same lines writes the same bytes with `--only` or without.
+15. At a terminal, without `--yes`, the bytes of my list or of an existing `--out` file change only after I answer yes.
 
 ## Other rules that a user would notice
 - A list that already breaks rule 1 is refused with its line number, before the editor opens.
@@ -39,7 +40,9 @@
 - Leaving a refused text as it is ends the run, and writes nothing.
 - If the editor or the pager fails, nothing is written.
 - After the report, the question is asked on standard error if that and standard input are both terminals, unless
-  `--yes` is given or every merge stays in its old order, even after `e`. `--yes` overrides no refusal.
+  `--yes` is given. `--yes` overrides no refusal.
+- It's left out if every merge stays in its old order, even after `e`, unless `--out` held other bytes than the list's
+  when the run began. An empty file counts as other bytes, and so does the same list with other line endings.
 - The answer is `y`, `yes`, `e`, `edit`, `n` or `no`, in either case. Any other line asks again, even one that only adds
   a space. The end of the input, or a terminal that fails, counts as no.
 - No exits with 1, and keeps and names the run's draft, even if that's the text that was resumed. Ctrl-C at the question

@@ -103,7 +103,7 @@ spec fn is_report_only() -> Bool {
 // --report opens no editor or pager, asks nothing and writes no file.
 claim before user.any_editor(_, _, _) { not is_report_only() }
 claim before user.any_pager(_) { not is_report_only() }
-claim before question.ask(_, _) { not is_report_only() }
+claim before question.ask(_, _, _) { not is_report_only() }
 claim before Snapshot.replace_if_unchanged(_, _, _) { not is_report_only() }
 claim before save_draft(_, _, _) { not is_report_only() }
 claim before remove_draft(_) { not is_report_only() }
@@ -143,12 +143,12 @@ spec fn is_asked_for(only: Selection) -> Bool {
 claim before read_sample(_) { not read_sample called and not user.any_editor called }
 
 // The question gives the size of that list, and names the file that it would go to.
-claim before question.ask(count, _) {
+claim before question.ask(count, _, _) {
   last show_report(_, outcome) returned _ and count == outcome.survivors.merges.size
 }
 
 claim before Snapshot.replace_if_unchanged(_, target, _) {
-  every question.ask(_, named) returned answer { named == target and answer != :no }
+  every question.ask(_, named, _) returned answer { named == target and answer != :no }
 }
 
 // The editor first gets the list's text or a draft, and after that only the text that it last
@@ -380,6 +380,7 @@ fn edit_until_confirmed(
   only: Selection,
   tried: Trial?,
   target: Path,
+  replaces_other: Bool,
   may_ask: Bool,
   edit work: Work,
 ) -> Outcome {
@@ -392,9 +393,10 @@ fn edit_until_confirmed(
 
     outcome = edit_until_accepted(list, only, edit work)
     show_report(list, outcome, tried)
-    if not may_ask or outcome.survivors.merges == list.merges { return outcome }
+    is_edit = outcome.survivors.merges != list.merges
+    if not (may_ask and (is_edit or replaces_other)) { return outcome }
 
-    match question.ask(outcome.survivors.merges.size, target) {
+    match question.ask(outcome.survivors.merges.size, target, replaces_other) {
       :yes => return outcome
       :edit_again => work.go_back(list, only, tried)
       :no => fail Stop {
@@ -491,11 +493,13 @@ fn review(
   first_text: Str,
   target: Path,
   seen: Snapshot,
+  replaces_other: Bool,
   may_ask: Bool,
 ) {
   var work = Work { text: first_text, stamps, draft: new_draft_path() }
   {
-    outcome = edit_until_confirmed(file.list, only, tried, target, may_ask, edit work)
+    outcome =
+      edit_until_confirmed(file.list, only, tried, target, replaces_other, may_ask, edit work)
     save_list(target, seen, file.with_list(outcome.survivors))
     remove_draft(work.draft)
     count = outcome.survivors.merges.size.with_noun("merge", "merges")
@@ -562,9 +566,11 @@ fn run(options: Options) {
   } else if options.report {
     print_report(file.list, only, tried, text, (options.resume else options.list).path())
   } else if options.out is some(out) and seen_out is some(seen) {
-    review(file, only, tried, stamps, text, out.path(), seen, may_ask)
+    replaces_other = seen.bytes is some(held) and held != contents
+    review(file, only, tried, stamps, text, out.path(), seen, replaces_other, may_ask)
   } else {
-    review(file, only, tried, stamps, text, path, Snapshot { bytes: contents }, may_ask)
+    seen = Snapshot { bytes: contents }
+    review(file, only, tried, stamps, text, path, seen, replaces_other: false, may_ask)
   }
 }
 

@@ -682,6 +682,40 @@ test "a pruned list isn't replaced by the unedited one until the user says yes" 
   })
 }
 
+test "the question says that --out exists exactly when it holds something else" with scenarios {
+  held: Str? = each(none, five, three, "", five.replace("\n", "\r\n"))
+  (editor, count, written) = each(("quit", 5, five), ("drop:60", 3, three))
+  is_other = held is not none and held != five
+  with_tool(() => {
+    write_file("merges.txt", five)
+    if held is some(text) { write_file("pruned.txt", text) }
+    running = start_on_terminal("EDITOR={editor} merges.txt --out pruned.txt")
+    if is_other or count == 3 {
+      expect running.terminal_output()
+        == if is_other {
+          asked_to_replace(count)
+        } else {
+          asked_about_pruned.replace("merges.txt", "pruned.txt")
+        }
+
+      expect read_file("pruned.txt") == held
+      answer(running, "y")
+    }
+
+    expect running.exit_code() == 0 and read_file("pruned.txt") == written
+  })
+}
+
+test "with --yes, or no terminal, an existing --out is replaced unasked" with scenarios {
+  (options, has_terminal) = each(("--yes", true), ("", false))
+  with_tool(() => {
+    write_file("pruned.txt", three)
+    command = "EDITOR=quit PAGER=saving-pager merges.txt --out pruned.txt {options}"
+    expect run_command(command, has_terminal: has_terminal).exit_code == 0
+    expect read_file("pruned.txt") == sample
+  })
+}
+
 // ## The sample
 
 const saw_the_tag = "he saw the <p> tag then the end\n"

@@ -20,8 +20,9 @@ table answer_in(lower_case_line: [u8]) -> Answer? {
   else          => none
 }
 
-// A terminal that has ended or failed can't give a yes, so that counts as no.
-pub fn ask(count: Size, target: Path) -> Answer {
+// A terminal that has ended or failed can't give a yes, so that counts as no. `replaces_other`
+// says that the target holds something other than the list that was read.
+pub fn ask(count: Size, target: Path, replaces_other: Bool) -> Answer {
   claim if result is :yes {
     last io.read_stdin_line returned some(typed)
       and (typed.lower_ascii() == "y" or typed.lower_ascii() == "yes")
@@ -29,8 +30,14 @@ pub fn ask(count: Size, target: Path) -> Answer {
 
   amount = count.with_noun("merge", "merges")
   name = printf.replace_control_chars(target.display())
+  proposal = if replaces_other {
+    "{name} already exists. Replace it with {amount}?"
+  } else {
+    "Write {amount} to {name}?"
+  }
+
   loop {
-    :done = Stderr.write("Write {amount} to {name}? [y]es, [e]dit again, [n]o: ") else return :no
+    :done = Stderr.write("{proposal} [y]es, [e]dit again, [n]o: ") else return :no
     line = (io.read_stdin_line(system.no_limit) catch _ { none }) else {
       io.print_error("")  // No Enter has ended the question's line.
       return :no

@@ -60,7 +60,7 @@ assert contents("paged").count(b"  built on ") == len(gone) - MERGES // 100 > 0
 for pattern, survivors in [("^ *[0-9]*77 ", expected), ("^ *[0-9]", [])]:
     editor = f'cp "$1" opened; grep -av "{pattern}" opened > "$1"'
     run = Session("merges.txt --out new", editor)
-    question = f"Write {len(survivors):,} merges to new? {QUESTION}"
+    question = f"new already exists. Replace it with {len(survivors):,} merges? {QUESTION}"
     run.wait_for(question)
     printed, report = contents("opened"), contents("paged")
     run.type("e\r")
