@@ -32,6 +32,7 @@ fn fake_editor() -> u8 {
       ("copy", some(name)) => io.save("./{name}", opened)
       ("think", _) => _ = tasks.sleep(10s)
       ("fail", _) => return 1
+      ("fail-if", some(name)) => if io.exists("./{name}") { return 1 }
       ("close", _) => io.save("closed", "")
       ("quit", _) => {}
       else => panic("no such step")
@@ -713,6 +714,34 @@ test "with --yes, or no terminal, an existing --out is replaced unasked" with sc
     command = "EDITOR=quit PAGER=saving-pager merges.txt --out pruned.txt {options}"
     expect run_command(command, has_terminal: has_terminal).exit_code == 0
     expect read_file("pruned.txt") == sample
+  })
+}
+
+// ## Canceling
+
+const refusal_top = "# REFUSED because of line 2. Mend the text, or quit to give up.\n"
+
+test "a text that cancels isn't offered as a draft" with scenarios {
+  editor = each("type:empty,fail", "type:misordered,again:type:top")
+  with_tool(() => {
+    write_file("top", refusal_top)
+    ended = run_command("EDITOR={editor} merges.txt")
+    expect ended.exit_code == 1 and draft_named_in(ended.stderr) is none and temp_files() == []
+
+    resumed = run_command("merges.txt --resume top --report")
+    expect (resumed.exit_code, resumed.stdout) == (1, "")
+  })
+}
+
+test "if the editor empties the text and fails after `e`, the draft has the edit" with scenarios {
+  with_tool(() => {
+    write_file("merges.txt", five)
+    write_file("next", commenting([3]))
+    running = start_on_terminal("EDITOR=type:next,fail-if:failing merges.txt")
+    write_file("failing", "")
+    go_back(running, "")
+    expect running.exit_code() == 1 and read_file("merges.txt") == five
+    expect read_file(draft_named_in(running.terminal_output()) else "") == commenting([3])
   })
 }
 
