@@ -17,7 +17,7 @@ import ./review { has_causes }
 import ./selection { Selection }
 import ./stamp
 import ./trial { Sample, Trial }
-import ./verdict { is_outcome_of, is_refusal_of }
+import ./verdict { is_canceling, is_outcome_of, is_refusal_of }
 
 // Opens a tokenizer's merge list in your editor, to prune and reorder it. Merges that were built on
 // a deleted one are removed too.
@@ -423,6 +423,13 @@ fn new_draft_path() -> Path {
 fn read_draft(draft: Path) -> Text { io.read(draft).utf8_lossy() }
 
 fn save_draft(draft: Path, text: Str, stamps: [Text]) {
+  // A text that cancels never becomes one that deletes a merge, even for an instant.
+  claim before io.save_private(_, written) {
+    if is_canceling(text) { written == text.bytes }
+  }
+
+  claim never uses files except [io.save_private]
+
   io.save_private(draft, stamp.added(text, stamps))
 }
 

@@ -745,6 +745,71 @@ test "if the editor empties the text and fails after `e`, the draft has the edit
   })
 }
 
+// What a text that cancels can be made of.
+table Scrap  | text: Str {
+  spaces     | " \t"
+  wide_space | "\u{3000}"
+  lf         | "\n"
+  cr         | "\r"
+  refusal    | "# REFUSED because of line 2.\n"
+  with_stamp | "# REFUSED because of line 2. # This text is for the list with checksum 0.\r\n"
+}
+
+// What has happened in the run by the time that it's canceled, and whether an edit was saved then.
+table Earlier   | options: Str      | has_saved_edit: Bool {
+  nothing       | ""                | false
+  resumed       | "--resume edited" | false
+  unedited      | "--out pruned"    | false
+  refused       | ""                | true
+  reported      | ""                | true
+  resumed_saved | "--resume edited" | true
+}
+
+test "a canceled run only leaves a draft if the editor failed, and it's of an edit that was saved" (
+  scraps: List<Scrap>,
+  has_byte_order_mark: Bool,
+  earlier: Earlier,
+  has_only: Bool,
+  editor_fails: Bool,
+) with scenarios {
+  mark = if has_byte_order_mark { "\u{feff}" } else { "" }
+  canceling = mark + scraps.map(scrap => scrap.text).join("")
+  only = if has_only { "--only '<'" } else { "" }
+  with_tool(() => {
+    write_file("merges.txt", five)
+    printed = run_command("merges.txt --print {only}").stdout
+    edited = printed.replace("\n     3", "\n#     3")
+    write_file("edited", edited)
+    write_file("next", match earlier {
+      :unedited => printed
+      :refused => edited + "junk\n"
+      else => edited
+    })
+
+    write_file("last", canceling)
+    ending = if editor_fails { "fail" } else { "quit" }
+    editor = match earlier {
+      :nothing | :resumed => "type:last,{ending}"
+      :refused => "type:next,again:type:last,again:{ending}"
+      else => "type:next,fail-if:failing"
+    }
+
+    running = start_on_terminal("EDITOR={editor} merges.txt {only} {earlier.options}")
+    if earlier is :unedited | :reported | :resumed_saved {
+      if editor_fails { write_file("failing", "") }
+      go_back(running, canceling)
+    }
+
+    expect running.exit_code() == 1 and read_file("merges.txt") == five
+    named = draft_named_in(running.terminal_output())
+    expect (named is not none) == (editor_fails and earlier.has_saved_edit)
+    expect temp_files().size == if named is none { 0 } else { 1 }
+    if named is some(draft) {
+      expect read_file(draft) == if earlier is :refused { read_file("reopened") } else { edited }
+    }
+  })
+}
+
 // ## The sample
 
 const saw_the_tag = "he saw the <p> tag then the end\n"

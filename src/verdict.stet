@@ -49,6 +49,8 @@ spec fn is_blank(text: [[u8]]) -> Bool {
   }
 }
 
+pub spec fn is_canceling(saved: Str) -> Bool { is_blank(own_lines(saved_lines(saved))) }
+
 // Whether the line can't be read or, once they all can, is above a merge that makes its part.
 spec fn is_faulty(text: [[u8]], at: Int, merges: [Merge], only: Selection) -> Bool {
   if any other in 0..text.size { is_unreadable(text, other, merges, only) } {
@@ -127,7 +129,7 @@ pub fn judge(saved: Str, list: MergeList, only: Selection) -> Verdict {
 
   // Only a blank text cancels, and any other is accepted unless one of its lines is at fault.
   spec own = own_lines(saved_lines(saved))
-  claim (result is :canceled) == is_blank(own)
+  claim (result is :canceled) == is_canceling(saved)
   claim (result is :refused(_, _))
     == (not is_blank(own) and any at in 0..own.size { is_faulty(own, at, list.merges, only) })
   claim if result is :refused(marked, _) { is_refusal_of(saved, list.merges, only, marked) }
