@@ -22,6 +22,7 @@
 13. With `--only`, the list's text has a line for every merge that matches, and for no other.
 14. Deleting the same lines writes the same bytes with `--only` or without.
 15. At a terminal, without `--yes`, the bytes of my list or of an existing `--out` file change only after I answer yes.
+16. A text that cancels never becomes a draft that deletes a merge.
 
 ## Other rules that a user would notice
 - A list that already breaks rule 1 is refused with its line number, before the editor opens.
@@ -31,7 +32,10 @@
 - Commenting a line out with `#` deletes it. A comment may also follow a line's count. Comments aren't saved.
 - A line of the edited text may end with LF, CR LF or a lone CR. In the list's file, a lone CR doesn't end a line, and
   a `#version` line that runs on past one is refused.
-- A text that has only comments left deletes every merge that was shown. One with nothing at all cancels.
+- A text that has only comments left deletes every merge that was shown. One with nothing at all cancels, and so does
+  one with just our `# REFUSED` comments.
+- Canceling leaves no draft, even after `e`. But if the editor fails too, its file is removed, and the run's draft of the
+  last edit that was saved is named. A resumed text counts as such an edit once I've saved it and answered `e`.
 - A merge above one of its parts is refused even if the cascade would have removed it.
 - If two merges make the same token, one that's built on it stays while a surviving merge above it still makes it.
 - An edit that only deletes is never refused. If a token's only other maker always came later, the merges in between

@@ -214,9 +214,14 @@ spec fn is_file_or_missing(target: Path) -> Bool {
 claim before file_changes.snapshot(target, _) { is_file_or_missing(target) }
 claim before review(target: target) { is_file_or_missing(target) }
 
-// A run only writes or removes its own draft, or stamps the one that its editor left.
+// A run only writes or removes its own draft. It stamps the one that its editor left, or removes it
+// if its text cancels.
 claim before remove_draft(draft) {
-  any new_draft_path() returned own { own == draft }
+  (any new_draft_path() returned own { own == draft })
+    or (last user.any_editor returned :draft_left(left, _)
+      and left == draft
+      and last read_draft(draft) returned text
+      and is_canceling(text))
 }
 
 claim before save_draft(draft, _, _) {
@@ -248,6 +253,8 @@ data Work {
   stamps: List<Text>,
   draft: Path,
   draft_error: io.Error? = none,  // Why the draft doesn't have this text.
+  // The user went back to an edit, which may be one that was resumed.
+  is_reopened_edit: Bool = false,
 }
 
 fn cannot_start(message: Str) -> Stop { Stop { exit_code: 2, message } }
@@ -301,12 +308,27 @@ fn open_editor(text: Str, stamps: [Text]) -> Text {
     :saved(saved) => saved
     :no_editor => fail cannot_start("set VISUAL or EDITOR to your editor's command, such as nano")
     :failed(status) => fail not_saved("{editor_failure(status)}, so nothing was written")
-    :draft_left(draft, status) => {
-      // The user may have deleted its stamps. The draft is worth naming even if this fails.
-      save_draft(draft, read_draft(draft), stamps) catch _ {}
-      fail Stop { ..not_saved("{editor_failure(status)}, so nothing was written"), draft }
+    :draft_left(left, status) => {
+      stop = not_saved("{editor_failure(status)}, so nothing was written")
+      fail with_left_file(stop, left, stamps)
     }
   }
+}
+
+// Makes a draft of the file that a failing editor left, unless its text cancels.
+fn with_left_file(stop: Stop, left: Path, stamps: [Text]) -> Stop {
+  // The user may have deleted its stamps. The draft is worth naming even if this fails.
+  {
+    text = read_draft(left)
+    if verdict.cancels(text) {
+      remove_draft(left)
+      return stop
+    }
+
+    save_draft(left, text, stamps)
+  } catch _ {}
+
+  Stop { ..stop, draft: left }
 }
 
 fn edit_until_accepted(list: MergeList, only: Selection, edit work: Work) -> Outcome {
@@ -398,7 +420,10 @@ fn edit_until_confirmed(
 
     match question.ask(outcome.survivors.merges.size, target, replaces_other) {
       :yes => return outcome
-      :edit_again => work.go_back(list, only, tried)
+      :edit_again => {
+        work.go_back(list, only, tried)
+        work.is_reopened_edit = is_edit
+      }
       :no => fail Stop {
         ..not_saved("you didn't say yes, so nothing was written"),
         is_declined: true,
@@ -430,7 +455,7 @@ fn save_draft(draft: Path, text: Str, stamps: [Text]) {
 
   claim never uses files except [io.save_private]
 
-  io.save_private(draft, stamp.added(text, stamps))
+  io.save_private(draft, if verdict.cancels(text) { text } else { stamp.added(text, stamps) })
 }
 
 fn resumed_text(draft: Path, list: MergeList, list_stamp: Str, only: Selection) -> Text {
@@ -512,7 +537,8 @@ fn review(
     count = outcome.survivors.merges.size.with_noun("merge", "merges")
     io.print_error("Wrote {count} to {target.display()}.")
   } catch stop {
-    has_unsaved_work = stop.is_declined or (work.text != first_text and not work.text.is_blank())
+    is_work = stop.is_declined or work.is_reopened_edit or work.text != first_text
+    has_unsaved_work = is_work and not verdict.cancels(work.text)
     if not has_unsaved_work { remove_draft(work.draft) }
     fail if has_unsaved_work and stop.draft is none { with_draft(stop, work) } else { stop }
   }

@@ -100,6 +100,13 @@ pub spec fn is_outcome_of(saved: Str, merges: [Merge], only: Selection, outcome:
       == order.filter(rank => outcome.fates[rank] == :kept).map(rank => merges[rank])
 }
 
+// Whether `judge` would take the text as a cancel.
+pub fn cancels(saved: Str) -> Bool {
+  claim result == is_canceling(saved)
+
+  without_refusals(lines_in(saved)).all(line => line.is_blank())
+}
+
 pub fn judge(saved: Str, list: MergeList, only: Selection) -> Verdict {
   claim if result is :accepted(outcome) {
     every merge in outcome.survivors.merges { list.merges.has(merge) }
