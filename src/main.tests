@@ -1425,3 +1425,40 @@ test "a draft that was refused for a hidden merge's line can be resumed and mend
     expect read_file("merges.txt") == eight_in_order([0, 1, 2, 3, 4, 6, 7])
   })
 }
+
+// What `grep -v` leaves.
+fn grep_out(printed: Str, text: Str) -> Text {
+  printed.lines().filter(line => not line.contains(text)).map(line => "{line}\n").join("")
+}
+
+test "a draft that lost its line about --only still needs an --only that matches as many"
+    with scenarios {
+  expected = """
+    5 merges: 1 deleted, 0 removed by the cascade, 4 kept in the same order.
+
+    Deleted by you:
+    # rank  left              right                 fired
+         4  <p                >                        50
+
+    """
+
+  with_tool(() => {
+    write_file("merges.txt", five)
+    printed = run_command("merges.txt --only '<' --only '>' --print").stdout
+    write_file("draft.txt", grep_out(printed, ">"))
+    ended = run_command("merges.txt --resume draft.txt --report" + each("", " --only '<' --only h"))
+    expect (ended.exit_code, ended.stdout) == (2, "") and ended.stderr.contains("--only")
+    expect run_command("merges.txt --only '<' --only '>' --resume draft.txt --report")
+      == CommandResult { stdout: expected }
+  })
+}
+
+test "a draft of the whole list isn't resumed with --only, even if it only has merges that match"
+    with scenarios {
+  with_tool(() => {
+    write_file("merges.txt", five)
+    write_file("draft.txt", grep_out(grep_out(grep_out(five_printed, " 90"), " 80"), " 70"))
+    ended = run_command("merges.txt --only '<' --resume draft.txt --report")
+    expect (ended.exit_code, ended.stdout) == (2, "") and ended.stderr.contains("--only")
+  })
+}
