@@ -1462,3 +1462,38 @@ test "a draft of the whole list isn't resumed with --only, even if it only has m
     expect (ended.exit_code, ended.stdout) == (2, "") and ended.stderr.contains("--only")
   })
 }
+
+// Searches of `eight`, and the number of merges that each shows.
+table Search | options: Str                            | count: Int {
+  whole      | ""                                      | 8
+  tags       | "--only '<'"                            | 4
+  same_tags  | "--only '<' --only /"                   | 4
+  slashes    | "--only /"                              | 2
+  words      | "--only h"                              | 2
+  closed     | "--only '>'"                            | 1
+  everything | "--only '<' --only t --only e --only n" | 8
+}
+
+test "a text that has kept its first line only opens with a search that shows as many merges" (
+  made_with: Search,
+  resumed_with: Search,
+  is_deleted: [Bool; 16],
+) with scenarios {
+  with_eight(() => {
+    printed = run_command("merges.txt --print {made_with.options}").stdout
+    var draft = ""
+    for at, line in printed.lines() {
+      if at == 0 or not is_deleted[at - 1] { draft.add("{line}\n") }
+    }
+
+    write_file("draft", draft)
+    ended = run_command("merges.txt --resume draft --print {resumed_with.options}")
+    is_alike =
+      made_with.count == resumed_with.count and (made_with is :whole) == (resumed_with is :whole)
+    if resumed_with == made_with {
+      expect ended == CommandResult { stdout: draft }
+    } else if not is_alike or draft.contains("# Only merges") {
+      expect (ended.exit_code, ended.stdout) == (2, "") and ended.stderr.contains("--only")
+    }
+  })
+}
