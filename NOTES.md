@@ -1,9 +1,7 @@
 # Notes
 
 ## Open questions
-- **Should a draft be resumable with another `--only` than it was made with, or with none?** The ticket says that runs
-  without `--only` stay as they are, but such a run would delete every merge that the draft didn't show, against rule
-  2. So it's refused. So is a draft of the whole list with `--only`, which would drop its edits to the other merges.
+None.
 
 ## Rules that must always hold
 1. Every merge in the list that I save has parts that are single bytes, or are made by a merge above it.
@@ -23,6 +21,7 @@
 14. Deleting the same lines writes the same bytes with `--only` or without.
 15. At a terminal, without `--yes`, the bytes of my list or of an existing `--out` file change only after I answer yes.
 16. A text that cancels never becomes a draft that deletes a merge.
+17. A draft is resumed only with the `--only` that it was made with, as far as its comments can tell.
 
 ## Other rules that a user would notice
 - A list that already breaks rule 1 is refused with its line number, before the editor opens.
@@ -83,5 +82,7 @@
 - A line for a merge that `--only` doesn't show is refused. So is a line whose new place is above a part that isn't
   shown, even if it only got there because another line was moved down.
 - A draft gets its `# Only merges with …` line back if it was deleted. Changing that line doesn't change what's shown.
-- `--resume` exits with 2 if the draft has such a line with other TEXTs than this run's, whose order doesn't matter. A
-  text with no such line is taken to be for this run's, unless it has a line for a merge that they don't show.
+- `--resume` exits with 2 if the draft has such a line with other TEXTs than this run's, whose order doesn't matter. If
+  it has no such line, it exits with 2 if it has a line for a merge that this run doesn't show.
+- It also exits with 2 if the checksum line gives another number than this run's `--only` matches, or gives any number
+  when there's no `--only`, even the whole list's. That number has no thousands commas.

@@ -15,7 +15,7 @@ import ./reopening
 import ./report { is_report_of }
 import ./review { has_causes }
 import ./selection { Selection }
-import ./stamp
+import ./stamp { Stamps }
 import ./trial { Sample, Trial }
 import ./verdict { is_canceling, is_outcome_of, is_refusal_of }
 
@@ -250,7 +250,7 @@ data Stop {
 // The user's latest text, which is copied to a draft whenever it changes.
 data Work {
   text: Text,
-  stamps: List<Text>,
+  stamps: Stamps,
   draft: Path,
   draft_error: io.Error? = none,  // Why the draft doesn't have this text.
   // The user went back to an edit, which may be one that was resumed.
@@ -299,7 +299,7 @@ fn editor_failure(status: exec.ExitStatus) -> Text {
   }
 }
 
-fn open_editor(text: Str, stamps: [Text]) -> Text {
+fn open_editor(text: Str, stamps: Stamps) -> Text {
   edited = user.any_editor(text, io.temp_folder(), ".txt") catch e {
     fail not_saved("couldn't pass the text to or from the editor: {e.unquoted()}")
   }
@@ -316,7 +316,7 @@ fn open_editor(text: Str, stamps: [Text]) -> Text {
 }
 
 // Makes a draft of the file that a failing editor left, unless its text cancels.
-fn with_left_file(stop: Stop, left: Path, stamps: [Text]) -> Stop {
+fn with_left_file(stop: Stop, left: Path, stamps: Stamps) -> Stop {
   // The user may have deleted its stamps. The draft is worth naming even if this fails.
   {
     text = read_draft(left)
@@ -447,7 +447,7 @@ fn new_draft_path() -> Path {
 // An editor may have written it, so its bytes are taken as those of a saved text are.
 fn read_draft(draft: Path) -> Text { io.read(draft).utf8_lossy() }
 
-fn save_draft(draft: Path, text: Str, stamps: [Text]) {
+fn save_draft(draft: Path, text: Str, stamps: Stamps) {
   // A text that cancels never becomes one that deletes a merge, even for an instant.
   claim before io.save_private(_, written) {
     if is_canceling(text) { written == text.bytes }
@@ -455,38 +455,35 @@ fn save_draft(draft: Path, text: Str, stamps: [Text]) {
 
   claim never uses files except [io.save_private]
 
-  io.save_private(draft, if verdict.cancels(text) { text } else { stamp.added(text, stamps) })
+  io.save_private(draft, if verdict.cancels(text) { text } else { stamps.added(text) })
 }
 
-fn resumed_text(draft: Path, list: MergeList, list_stamp: Str, only: Selection) -> Text {
+fn resumed_text(draft: Path, list: MergeList, only: Selection, stamps: Stamps) -> Text {
   text = read_draft(draft) catch e { fail cannot_start(e.unquoted()) }
-  if stamp.is_for_another_list(text, list_stamp) {
-    fail cannot_start(
-      "{draft.display()} is for another list, or the list has changed since. To use it anyway, and "
-        + "delete every merge that it doesn't have, take out its line \"{stamp.opening}…\""
-    )
-  }
-
-  check_selection(draft, text, list, only)
-  text
-}
-
-fn check_selection(draft: Path, text: Str, list: MergeList, only: Selection) {
-  selections = stamp.selections_in(text)
-  if selections.first_where(named => not stamp.names(named, only)) is some(other) {
-    fail cannot_start(
-      "{draft.display()} says that it only shows the merges with {other}, so it needs the same "
-        + "--only as it was made with"
-    )
+  if stamps.mismatch(text) is some(mismatch) {
+    fail cannot_start("{draft.display()} {explained(mismatch)}")
   }
 
   // A draft of the whole list may have edits to the merges that --only would leave where they were.
-  is_unmarked = selections.is_empty() and not only.texts.is_empty()
+  is_unmarked = stamp.selections_in(text).is_empty() and not only.texts.is_empty()
   if is_unmarked and listing.has_hidden_line(text, list.merges, only) {
     fail cannot_start(
       "{draft.display()} has merges that don't match --only. If it's a draft of the whole list, "
         + "resume it without --only"
     )
+  }
+
+  text
+}
+
+fn explained(mismatch: stamp.Mismatch) -> Text {
+  advice = "so it needs the same --only as it was made with"
+  match mismatch {
+    :other_list => "is for another list, or the list has changed since. To use it anyway, and "
+      + "delete every merge that it doesn't have, take out its line \"{stamp.opening}…\""
+    :other_texts(named) => "says that it only shows the merges with {named}, {advice}"
+    :other_count(count) => "says that it covers {count} of the list's merges, {advice}"
+    :whole_list => "says that it's for the whole list, so it can only be resumed without --only"
   }
 }
 
@@ -521,7 +518,7 @@ fn review(
   file: MergeFile,
   only: Selection,
   tried: Trial?,
-  stamps: [Text],
+  stamps: Stamps,
   first_text: Str,
   target: Path,
   seen: Snapshot,
@@ -584,13 +581,17 @@ fn run(options: Options) {
   only = select(options.only, file.list)
   words = read_sample(options.samples)
   tried: Trial? = if options.samples.is_empty() { none } else { trial.run(words, file.list.merges) }
-  list_stamp = stamp.of(contents)
-  stamps = stamp.heading(list_stamp, only)
+  stamps = stamp.of(contents, file.list.merges, only)
   text = if options.resume is some(draft) {
-    resumed_text(draft.path(), file.list, list_stamp, only)
+    resumed_text(draft.path(), file.list, only, stamps)
   } else {
     // The sample's comments make no difference to a report.
-    listing.render(stamps, file.list.merges, only, if options.report { none } else { tried })
+    listing.render(
+      stamps.heading(),
+      file.list.merges,
+      only,
+      if options.report { none } else { tried },
+    )
   }
 
   may_ask = not options.yes and question.can_ask()

@@ -221,8 +221,10 @@ test "whatever fails, a list that's replaced in place is the old one or the new 
   with_tool(() => check_all_or_nothing("EDITOR=drop:60 merges.txt", reads: ["merges.txt --print"]))
 }
 
+fn plain_stamp(list: Str) -> Text { stamp.of(list, [], Selection {}).heading()[0] }
+
 // The texts that these tests type have no comments, so a draft gets the list's stamp back.
-fn as_draft(text: Str) -> Text { "{text}{stamp.of(sample)}\n" }
+fn as_draft(text: Str) -> Text { "{text}{plain_stamp(sample)}\n" }
 
 fn draft_named_in(message: Str) -> Str? { message.cut_text("--resume ").1?.trim() }
 
@@ -315,7 +317,7 @@ test "resuming a draft doesn't delete merges that the list has gained since" wit
     expect ended.exit_code == 2 and ended.stderr.contains("the list has changed since")
 
     // As the message says, it can be used anyway without its stamp.
-    write_file("anyway", (read_file(draft) else "").replace(stamp.of(sample), ""))
+    write_file("anyway", (read_file(draft) else "").replace(plain_stamp(sample), ""))
     expect run_command("EDITOR=quit merges.txt --resume anyway").exit_code == 0
   })
 }
@@ -954,7 +956,7 @@ test "each report counts the sample's tokens afresh, and its after is the new li
 
 fn report_for(list: Str, draft: Str, text: Str) -> Text {
   write_file("merges.txt", list)
-  write_file("draft.txt", "{stamp.of(list)}\n{draft}")
+  write_file("draft.txt", "{plain_stamp(list)}\n{draft}")
   write_file("a.txt", text)
   ended = run_command("merges.txt --resume draft.txt --sample a.txt --report")
   expect (ended.exit_code, ended.stderr) == (0, "")
@@ -1157,15 +1159,18 @@ const eight_rows: [Text; 8] = [
   "     7  </                p                        30",
 ]
 
-fn comments_for(checksum: Str, named: Str) -> Text {
-  "# This text is for the list with checksum {checksum}.\n# Only merges with {named} are shown.\n"
+// With no count, they're the comments of an older draft, whose first line didn't give one.
+fn comments_for(checksum: Str, named: Str, count: Int? = none) -> Text {
+  covered = count.map(n => ", and covers {n} of its merges") else ""
+  "# This text is for the list with checksum {checksum}{covered}.\n"
+    + "# Only merges with {named} are shown.\n"
     + five_printed.lines()[1..8].map(line => "{line}\n").join("")
 }
 
 fn rows_of(ranks: [Int]) -> Text { ranks.map(rank => "{eight_rows[rank]}\n").join("") }
 
 // The text for `--only "<"`, with these lines left in it.
-fn tags_text(ranks: [Int]) -> Text { comments_for("06d68a26e8f82399", "<") + rows_of(ranks) }
+fn tags_text(ranks: [Int]) -> Text { comments_for("06d68a26e8f82399", "<", 4) + rows_of(ranks) }
 
 fn eight_in_order(ranks: [Int]) -> Text {
   "#version: 0.2\n" + ranks.map(rank => "{eight.lines()[rank + 1]}\n").join("")
@@ -1193,7 +1198,7 @@ test "--only may be repeated, and its lines have the sample's comments" with sce
     write_file("a.txt", saw_the_tag)
     expect run_command("merges.txt --only '>' --only ' th' --sample a.txt --print")
       == CommandResult {
-        stdout: comments_for("06d68a26e8f82399", "> or ␣th")
+        stdout: comments_for("06d68a26e8f82399", "> or ␣th", 2)
           + "{eight_rows[3]}  # used 3, as in ␣the\n{eight_rows[5]}  # unused\n",
       }
   })
@@ -1399,7 +1404,7 @@ test "a draft of the whole list isn't resumed with --only, which would drop some
     with scenarios {
   options = each("", "--print", "--report")
   with_eight(() => {
-    write_file("draft", "{stamp.of(eight)}\n" + rows_of([0, 1, 2, 3, 4, 5, 7]))
+    write_file("draft", "{plain_stamp(eight)}\n" + rows_of([0, 1, 2, 3, 4, 5, 7]))
     ended = run_command("EDITOR=close merges.txt --only '<' --resume draft {options}")
     expect (ended.exit_code, ended.stdout) == (2, "") and ended.stderr.contains("without --only")
     expect read_file("closed") is none
@@ -1495,5 +1500,41 @@ test "a text that has kept its first line only opens with a search that shows as
     } else if not is_alike or draft.contains("# Only merges") {
       expect (ended.exit_code, ended.stdout) == (2, "") and ended.stderr.contains("--only")
     }
+  })
+}
+
+test "with --only, the first line gives the number of merges that match" with scenarios {
+  with_tool(() => {
+    write_file("merges.txt", five)
+    expect run_command("merges.txt --only '>' --print") == CommandResult {
+      stdout: comments_for("f3087c9535c5d32f", ">", 1) + five_printed.lines()[12] + "\n",
+    }
+  })
+}
+
+test "a text that only has its first line left is still checked for its list and its merges"
+    with scenarios {
+  (checksum, rank, message) = each(
+    ("f3087c9535c5d32f", 4, "is for another list"),
+    ("06d68a26e8f82399", 1, "has merges that don't match --only"),
+  )
+
+  with_eight(() => {
+    write_file("draft", comments_for(checksum, "<", 2).lines()[0] + "\n" + rows_of([rank]))
+    ended = run_command("merges.txt --only / --resume draft --report")
+    expect (ended.exit_code, ended.stdout) == (2, "") and ended.stderr.contains(message)
+  })
+}
+
+test "an older draft opens with its own --only, and its new draft has the count" with scenarios {
+  older = comments_for("06d68a26e8f82399", "<") + rows_of([4, 5, 7])
+  with_eight(() => {
+    write_file("draft", older)
+    expect run_command("merges.txt --resume draft --report" + each("", " --only /")).exit_code == 2
+    running = start_on_terminal("EDITOR=quit merges.txt --only '<' --resume draft")
+    answer(running, "n")
+    draft = draft_named_in(running.terminal_output()) else panic("no draft was named")
+    expect run_command("merges.txt --only '<' --resume {draft} --print").stdout
+      == "{older}{tags_text([]).lines()[0]}\n"
   })
 }

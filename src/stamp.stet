@@ -2,37 +2,81 @@
 // text only says what's deleted by leaving it out, so with any other list, or any other --only, it
 // would delete merges that the user never saw.
 import xxh
+import ./merges { Merge }
 import ./selection { Selection }
 import ./spelling
 
 pub const opening = "# This text is for the list"
 
-pub fn of(contents: [u8]) -> Text { "{opening} with checksum {xxh.xxh64(contents).hex(16)}." }
-
+const count_closing = " of its merges."
 const selection_opening = "# Only merges with "
 const selection_closing = " are shown."
+
+// What a run's texts are for.
+pub type Stamps { checksum: Text, only: Selection, shown_count: Int }
+
+// `contents` is the file that the merges were read from.
+pub fn of(contents: [u8], merges: [Merge], only: Selection) -> Stamps {
+  Stamps {
+    checksum: xxh.xxh64(contents).hex(16),
+    only,
+    shown_count: merges.count(merge => only.shows(merge)),
+  }
+}
+
+fn Stamps.plain_line(self) -> Text { "{opening} with checksum {@checksum}." }
+
+fn Stamps.count_opening(self) -> Text { "{opening} with checksum {@checksum}, and covers " }
 
 fn spelled(only: Selection) -> List<Text> { only.texts.map(text => spelling.readable(text)) }
 
 // The comments that a text begins with.
-pub fn heading(list_stamp: Str, only: Selection) -> List<Text> {
-  if only.texts.is_empty() { return [list_stamp] }
-  [list_stamp, "{selection_opening}{spelled(only).join(" or ")}{selection_closing}"]
+pub fn Stamps.heading(self) -> List<Text> {
+  if @only.texts.is_empty() { return [@plain_line()] }
+  [
+    "{@count_opening()}{@shown_count}{count_closing}",
+    "{selection_opening}{spelled(@only).join(" or ")}{selection_closing}",
+  ]
 }
 
 // Puts back any stamp that the user deleted. It goes last, so that the lines keep their numbers.
-pub fn added(text: Str, stamps: [Text]) -> Text {
-  missing = stamps.filter(stamp => not text.contains(stamp)).join("\n")
+pub fn Stamps.added(self, text: Str) -> Text {
+  missing = @heading().filter(stamp => not text.contains(stamp)).join("\n")
   if missing.is_empty() { return text }
   if text.ends_with("\n") { "{text}{missing}\n" } else { "{text}\n{missing}\n" }
 }
 
-pub fn is_for_another_list(text: Str, stamp: Str) -> Bool {
-  text.contains(opening) and not text.contains(stamp)
+// What a text's comments say that it's for, if that isn't this run.
+pub type Mismatch = other_list | other_texts(Text) | other_count(Text) | whole_list
+
+pub fn Stamps.mismatch(self, text: Str) -> Mismatch? {
+  has_plain_line = text.contains(@plain_line())
+  counts = @counts_in(text)
+  selections = selections_in(text)
+  if text.contains(opening) and not has_plain_line and counts.is_empty() { return :other_list }
+  if selections.first_where(named => not @are_own_texts(named)) is some(other) {
+    return :other_texts(other)
+  }
+
+  if counts.first_where(count => not @is_own_count(count)) is some(other) {
+    return :other_count(other)
+  }
+
+  // An older draft has the plain line even with --only, and then only its second line says so.
+  is_whole_list = has_plain_line and counts.is_empty() and selections.is_empty()
+  if is_whole_list and not @only.texts.is_empty() { :whole_list } else { none }
 }
 
 fn is_one_word(text: Str) -> Bool {
   not text.is_empty() and not text.bytes.any(byte => byte.is_space())
+}
+
+// The number of merges that each of the text's lines about this list says that it covers.
+fn Stamps.counts_in(self, text: Str) -> List<Str> {
+  text.split_text(@count_opening())[1..].filter_map(rest => {
+    (count, after) = rest.cut_text(count_closing)
+    if after is not none and is_one_word(count) { count } else { none }
+  })
 }
 
 // What each of the text's lines about --only names, as in "> or ␣th".
@@ -44,7 +88,11 @@ pub fn selections_in(text: Str) -> List<Str> {
   })
 }
 
+fn Stamps.is_own_count(self, count: Str) -> Bool {
+  not @only.texts.is_empty() and count == "{@shown_count}"
+}
+
 // Whether it names the same texts, in any order.
-pub fn names(named: Str, only: Selection) -> Bool {
-  Set.of(named.split_text(" or ").map(word => "{word}")) == Set.of(spelled(only))
+fn Stamps.are_own_texts(self, named: Str) -> Bool {
+  Set.of(named.split_text(" or ").map(word => "{word}")) == Set.of(spelled(@only))
 }

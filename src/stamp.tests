@@ -1,17 +1,21 @@
+fn whole(contents: [u8]) -> Stamps { of(contents, [], Selection {}) }
+
 test "a stamp is added once, on a line of its own" {
-  stamp = of("a b 1\n")
-  expect added("0 a b 1" + each("", "\n"), [stamp]) == "0 a b 1\n{stamp}\n"
-  expect added("{stamp}\r\n0 a b 1", [stamp]) == "{stamp}\r\n0 a b 1"
+  stamps = whole("a b 1\n")
+  stamp = stamps.plain_line()
+  expect stamps.added("0 a b 1" + each("", "\n")) == "0 a b 1\n{stamp}\n"
+  expect stamps.added("{stamp}\r\n0 a b 1") == "{stamp}\r\n0 a b 1"
 }
 
 test "a stamped text is for its own list alone" (text: Text, contents: List<u8>, other: List<u8>) {
-  stamped = added(text, [of(contents)])
-  expect is_for_another_list(stamped, of(other)) == (other != contents)
-  expect not is_for_another_list(stamped, of(contents))
+  only = each(Selection {}, Selection { texts: ["a".bytes] })
+  stamped = of(contents, [], only).added(text)
+  expect (of(other, [], only).mismatch(stamped) == :other_list) == (other != contents)
+  expect of(contents, [], only).mismatch(stamped) != :other_list
 }
 
 test "a text with no stamp is taken to be for any list" {
-  expect not is_for_another_list("# mine\n0 a b 1\n", of("a b 1\n"))
+  expect whole("a b 1\n").mismatch("# mine\n0 a b 1\n") is none
 }
 
 type Wanted = List<u8> where it.size > 0
@@ -22,12 +26,12 @@ test "a text's line about --only names its own texts, and no others" (
   other: Wanted,
 ) {
   second = each("or", "are", "shown.", " or ", "# Only merges with ", "\n")
-  only = Selection { texts: [first, second.bytes, second.bytes] }
-  stamps = heading(of(""), only)
-  [named] = selections_in(stamps.join("\n")) else panic("there's one such line")
-  expect selections_in(added(text, stamps)).has(named)
-  expect names(named, only) and not names(named, Selection {})
-  expect names(named, Selection { texts: [second.bytes, other] }) == (other == first)
+  stamps = of("", [], Selection { texts: [first, second.bytes, second.bytes] })
+  [named] = selections_in(stamps.heading().join("\n")) else panic("there's one such line")
+  expect selections_in(stamps.added(text)).has(named)
+  expect stamps.are_own_texts(named) and not whole("").are_own_texts(named)
+  expect of("", [], Selection { texts: [second.bytes, other] }).are_own_texts(named)
+    == (other == first)
 }
 
 test "a line about --only is found wherever it's put, but a comment that only begins like one isn't" {

@@ -90,6 +90,7 @@ for kept in (left_over, simple):
 
     assert Session(f"merges.txt --print {ONLY} > printed", "").finish() == 0
     printed = contents("printed").splitlines(keepends=True)
+    assert printed[0].endswith(f", and covers {len(shown)} of its merges.\n".encode())
     assert printed[1].decode() == "# Only merges with ␣ or \\xff are shown.\n"
     assert [int(row.split()[0]) for row in printed[9:]] == shown
     rows = dict(zip(shown, printed[9:]))
