@@ -1538,3 +1538,22 @@ test "an older draft opens with its own --only, and its new draft has the count"
       == "{older}{tags_text([]).lines()[0]}\n"
   })
 }
+
+// ## Drafts whose comments were changed
+
+test "a draft whose line about --only was changed opens with the run's own --only" with scenarios {
+  with_tool(() => {
+    write_file("merges.txt", five)
+    printed = run_command("merges.txt --only '<' --print").stdout
+    write_file("typed", grep_out(printed, " 60").replace("with < are", "with < or h are"))
+    running = start_on_terminal("EDITOR=type:typed merges.txt --only '<'")
+    answer(running, "n")
+    draft = draft_named_in(running.terminal_output()) else panic("no draft was named")
+    resumed = run_command("merges.txt --only '<' --resume {draft} --report")
+    expect (resumed.exit_code, resumed.stderr) == (0, "")
+    expect resumed.stdout.starts_with("5 merges: 1 deleted, 1 removed by the cascade, 3 kept")
+
+    other = run_command("merges.txt --resume {draft} --report" + each("", " --only '<' --only h"))
+    expect other.exit_code == 2 and other.stderr.contains("--only")
+  })
+}
