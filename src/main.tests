@@ -1557,3 +1557,87 @@ test "a draft whose line about --only was changed opens with the run's own --onl
     expect other.exit_code == 2 and other.stderr.contains("--only")
   })
 }
+
+// A comment that some run might have written, or the start of one, or a note of the user's.
+type Comment = copied(Search, is_first: Bool) | cut(Search, u8) | other_list | note
+
+fn Comment.written(self) -> Text {
+  match self {
+    :copied(search, is_first) => printed_for(search)[if is_first { 0 } else { 1 }]
+    :cut(search, size) => printed_for(search)[..2].join(" ").first_bytes(1 + Int(size) % 128)
+    :other_list => plain_stamp(five)
+    :note => "# My note."
+  }
+}
+
+fn printed_for(search: Search) -> List<Text> {
+  run_command("merges.txt --print {search.options}").stdout.lines().map(line => "{line}")
+}
+
+// A comment goes on a line of its own, or after the one that's there.
+data Remark { comment: Comment, line: u8, is_joined: Bool }
+type Remarks = List<Remark> where it.size <= 5
+
+// The ways for a run to end by naming a draft.
+table Ending    | settings: Str {
+  declined      | "EDITOR=type:typed"
+  editor_failed | "EDITOR=type:typed,fail"
+  pager_failed  | "EDITOR=type:typed PAGER=broken-pager"
+  refused       | "EDITOR=type:typed"
+}
+
+test "a draft that a run names opens with its --only and no other, whatever its comments are" (
+  search: Search,
+  other: Search,
+  is_deleted: [Bool; 2],
+  remarks: Remarks,
+  ending: Ending,
+) with scenarios {
+  with_eight(() => {
+    printed = printed_for(search)
+    var lines = copy printed[..printed.size - 1]  // This deletes the last merge.
+    write_file("plain", lines.join("\n"))
+    for at in reverse 0..2 {
+      if is_deleted[at] { _ = lines.remove(at) }
+    }
+
+    for remark in remarks {
+      at = Int(remark.line) % lines.size
+      comment = remark.comment.written()
+      if remark.is_joined { lines[at].add(" {comment}") } else { lines.insert(at, comment) }
+    }
+
+    typed = lines.join("\n") + if ending is :refused { "\njunk\n" } else { "\n" }
+    write_file("typed", typed)
+    running = start_on_terminal("{ending.settings} merges.txt {search.options}")
+    if ending is :declined { answer(running, "n") }
+    draft = draft_named_in(running.terminal_output()) else panic("no draft was named")
+
+    opened = run_command("merges.txt {search.options} --resume {draft} --print")
+    expect (opened.exit_code, opened.stderr) == (0, "")
+    expect opened.stdout.count("# My note.") == typed.count("# My note.")
+    if ending is not :refused {
+      expect run_command("merges.txt {search.options} --resume {draft} --report")
+        == run_command("merges.txt {search.options} --resume plain --report")
+    }
+
+    expect run_command("merges.txt {other.options} --resume {draft} --print").exit_code
+      == if other == search { 0 } else { 2 }
+  })
+}
+
+test "if a failing editor's file can't be stamped, it's only offered if it needs no stamp"
+    with scenarios {
+  named = each("<", "h")
+  typed = tags_text([4, 5, 7]).replace("with < are", "with {named} are")
+  with_eight(() => {
+    write_file("typed", typed)
+    running = start_command("EDITOR=type:typed,think,fail merges.txt --only '<'")
+    scenarios.wait(1s)
+    main_host().edit_disk(disk => { disk.max_file_size = 0 })
+    expect running.wait_for_exit(1m) == 1
+    [left] = temp_files() else panic("the editor's file is the only one")
+    expect read_file("temp/{left}") == typed and running.stderr().contains(left)
+    expect (draft_named_in(running.stderr()) is not none) == (named == "<")
+  })
+}
