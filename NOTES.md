@@ -22,6 +22,7 @@ None.
 15. At a terminal, without `--yes`, the bytes of my list or of an existing `--out` file change only after I answer yes.
 16. A text that cancels never becomes a draft that deletes a merge.
 17. A draft is resumed only with the `--only` that it was made with, as far as its comments can tell.
+18. While the list is unchanged, a draft that a run names opens with that run's options, whatever I did to its comments.
 
 ## Other rules that a user would notice
 - A list that already breaks rule 1 is refused with its line number, before the editor opens.
@@ -59,7 +60,8 @@ None.
 - A restored line is judged like any other, so after a reordering it may have to be moved.
 - Each time the editor closes, its text is copied to a draft in the temporary folder. A run removes its own draft once
   the list is written, or if there's no work in it. It never removes the one that `--resume` names.
-- If the draft can't be written, the review goes on without it.
+- If the draft can't be written, the review goes on without it. If a failing editor's file can't be read, or needs its
+  comments mended and can't be written, the run says where it is, but doesn't offer it for `--resume`.
 - The text's first comment has a checksum of the list's file, and a draft gets that comment back if it was deleted.
   `--resume` refuses a draft whose checksum is of other bytes. A text with no checksum is taken to be for this list, so
   any merge that it doesn't mention counts as deleted.
@@ -82,6 +84,8 @@ None.
 - A line for a merge that `--only` doesn't show is refused. So is a line whose new place is above a part that isn't
   shown, even if it only got there because another line was moved down.
 - A draft gets its `# Only merges with …` line back if it was deleted. Changing that line doesn't change what's shown.
+- In a run's draft, a comment that gives other TEXTs or another number of merges than the run's begins `# Ignored:`, and
+  no longer counts. The true line is added at the end. A text that's edited outside a run gets no such help.
 - `--resume` exits with 2 if the draft has such a line with other TEXTs than this run's, whose order doesn't matter. If
   it has no such line, it exits with 2 if it has a line for a merge that this run doesn't show.
 - It also exits with 2 if the checksum line gives another number than this run's `--only` matches, or gives any number

@@ -317,18 +317,23 @@ fn open_editor(text: Str, stamps: Stamps) -> Text {
 
 // Makes a draft of the file that a failing editor left, unless its text cancels.
 fn with_left_file(stop: Stop, left: Path, stamps: Stamps) -> Stop {
-  // The user may have deleted its stamps. The draft is worth naming even if this fails.
-  {
-    text = read_draft(left)
-    if verdict.cancels(text) {
-      remove_draft(left)
-      return stop
-    }
+  text = read_draft(left) catch e { return with_unstamped_file(stop, left, e) }
+  if verdict.cancels(text) {
+    remove_draft(left)
+    return stop
+  }
 
-    save_draft(left, text, stamps)
-  } catch _ {}
+  save_draft(left, text, stamps) catch e {
+    if stamps.added(text) != text { return with_unstamped_file(stop, left, e) }
+  }
 
   Stop { ..stop, draft: left }
+}
+
+// The file may be the only copy of the user's work, but --resume could refuse it or mistake it.
+fn with_unstamped_file(stop: Stop, left: Path, e: io.Error) -> Stop {
+  problem = "The editor left {left.display()}, but it couldn't be made into a draft: {e.unquoted()}"
+  Stop { ..stop, message: "{stop.message}. {problem}" }
 }
 
 fn edit_until_accepted(list: MergeList, only: Selection, edit work: Work) -> Outcome {

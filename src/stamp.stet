@@ -39,11 +39,29 @@ pub fn Stamps.heading(self) -> List<Text> {
   ]
 }
 
-// Puts back any stamp that the user deleted. It goes last, so that the lines keep their numbers.
-pub fn Stamps.added(self, text: Str) -> Text {
+// Makes the text say that it's for this run, whatever the user did to its comments. A stamp that's
+// missing goes last, so that the lines keep their numbers.
+pub fn Stamps.added(self, saved: Str) -> Text {
+  var text = with_ignored(saved, @count_opening(), rest => {
+    count_after(rest) is some(count) and not @is_own_count(count)
+  })
+
+  text = with_ignored(text, selection_opening, rest => {
+    selection_after(rest) is some(named) and not @are_own_texts(named)
+  })
+
   missing = @heading().filter(stamp => not text.contains(stamp)).join("\n")
   if missing.is_empty() { return text }
   if text.ends_with("\n") { "{text}{missing}\n" } else { "{text}\n{missing}\n" }
+}
+
+// Rewords each comment that begins with `start` and goes on wrongly, so that it's no longer a
+// stamp.
+fn with_ignored(text: Str, start: Str, is_wrong: fn(Str) -> Bool) -> Text {
+  ignored = start.replace("# ", "# Ignored: ")
+  pieces = text.split_text(start)
+  pieces[0]
+    + pieces[1..].map(rest => "{if is_wrong(rest) { ignored } else { start }}{rest}").join("")
 }
 
 // What a text's comments say that it's for, if that isn't this run.
@@ -71,21 +89,25 @@ fn is_one_word(text: Str) -> Bool {
   not text.is_empty() and not text.bytes.any(byte => byte.is_space())
 }
 
-// The number of merges that each of the text's lines about this list says that it covers.
-fn Stamps.counts_in(self, text: Str) -> List<Str> {
-  text.split_text(@count_opening())[1..].filter_map(rest => {
-    (count, after) = rest.cut_text(count_closing)
-    if after is not none and is_one_word(count) { count } else { none }
-  })
+// The number of merges that a line gives after `count_opening`.
+fn count_after(rest: Str) -> Str? {
+  (count, after) = rest.cut_text(count_closing)
+  if after is not none and is_one_word(count) { count } else { none }
 }
 
-// What each of the text's lines about --only names, as in "> or ␣th".
+// What a line names after `selection_opening`, as in "> or ␣th".
+fn selection_after(rest: Str) -> Str? {
+  (named, after) = rest.cut_text(selection_closing)
+  is_ours = after is not none and named.split_text(" or ").all(word => is_one_word(word))
+  if is_ours { named } else { none }
+}
+
+fn Stamps.counts_in(self, text: Str) -> List<Str> {
+  text.split_text(@count_opening())[1..].filter_map(count_after)
+}
+
 pub fn selections_in(text: Str) -> List<Str> {
-  text.split_text(selection_opening)[1..].filter_map(rest => {
-    (named, after) = rest.cut_text(selection_closing)
-    is_ours = after is not none and named.split_text(" or ").all(word => is_one_word(word))
-    if is_ours { named } else { none }
-  })
+  text.split_text(selection_opening)[1..].filter_map(selection_after)
 }
 
 fn Stamps.is_own_count(self, count: Str) -> Bool {

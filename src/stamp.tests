@@ -7,11 +7,19 @@ test "a stamp is added once, on a line of its own" {
   expect stamps.added("{stamp}\r\n0 a b 1") == "{stamp}\r\n0 a b 1"
 }
 
+test "a comment that's at odds with the run is marked as ignored, and no other is" {
+  stamps = of("", [], Selection { texts: ["a".bytes, "b".bytes] })
+  own = "{stamps.heading()[0]}\n# Only merges with b or a are shown.\n# Only merges with tags go.\n"
+  other = "{stamps.count_opening()}7 of its merges.\r0 a b 1 # Only merges with a are shown.\n"
+  expect stamps.added(other + own)
+    == other.replace("# ", "# Ignored: ") + own + "# Only merges with a or b are shown.\n"
+}
+
 test "a stamped text is for its own list alone" (text: Text, contents: List<u8>, other: List<u8>) {
   only = each(Selection {}, Selection { texts: ["a".bytes] })
   stamped = of(contents, [], only).added(text)
   expect (of(other, [], only).mismatch(stamped) == :other_list) == (other != contents)
-  expect of(contents, [], only).mismatch(stamped) != :other_list
+  expect of(contents, [], only).mismatch(stamped) is none
 }
 
 test "a text with no stamp is taken to be for any list" {
