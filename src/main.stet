@@ -229,6 +229,9 @@ claim before save_draft(draft, _, _) {
     or (last user.any_editor returned :draft_left(left, _) and left == draft)
 }
 
+// Every draft comes under `edit_until_confirmed`'s claim about texts that cancel.
+claim never uses save_draft except [edit_until_confirmed]
+
 // Nothing else writes a file, apart from drafts and whatever the editor and the pager do.
 claim never uses files except [
   files.read,
@@ -344,6 +347,7 @@ fn edit_until_accepted(list: MergeList, only: Selection, edit work: Work) -> Out
   claim if succeeds {
     last user.any_editor returned :saved(saved)
       and saved == work.text
+      and not is_canceling(saved)
       and is_outcome_of(saved, list.merges, only, result)
       and if is_listing_of(saved.line_list(), list.merges, only) {
         result.survivors.merges == list.merges
@@ -411,6 +415,15 @@ fn edit_until_confirmed(
   may_ask: Bool,
   edit work: Work,
 ) -> Outcome {
+  // `save_draft` leaves a text that cancels as it is, and is given nothing else in its place.
+  claim before save_draft(_, text, _) {
+    if last user.any_editor returned :saved(saved) {
+      text == saved or not is_canceling(saved)
+    } else {
+      last read_draft returned left and text == left
+    }
+  }
+
   loop {
     invariant if user.any_editor called {
       last user.any_editor returned :saved(saved) and is_reopening(saved, list, only, work.text)

@@ -49,7 +49,11 @@ spec fn is_blank(text: [[u8]]) -> Bool {
   }
 }
 
-pub spec fn is_canceling(saved: Str) -> Bool { is_blank(own_lines(saved_lines(saved))) }
+pub spec fn is_canceling(saved: Str) -> Bool {
+  opaque
+
+  is_blank(own_lines(saved_lines(saved)))
+}
 
 // Whether the line can't be read or, once they all can, is above a merge that makes its part.
 spec fn is_faulty(text: [[u8]], at: Int, merges: [Merge], only: Selection) -> Bool {

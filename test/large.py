@@ -98,3 +98,10 @@ for kept in (left_over, simple):
         file.writelines(rows[rank] for rank in kept)
     assert Session(f"merges.txt --out new --yes {ONLY}", 'cp typed "$1"').finish() == 0
     assert contents("new") == b"".join(expected)
+
+# A failing editor leaves a wrong comment about --only on every line. Its draft still opens.
+run = Session(f"merges.txt {ONLY}", 'sed "s/$/ # Only merges with a are shown./" typed > "$1"; exit 1')
+assert run.finish() == 1
+draft = re.search(rb"--resume (.*)\r", run.unread)[1].decode()
+assert Session(f"merges.txt --out resumed {ONLY} --resume '{draft}' --yes", "").finish() == 0
+assert contents("resumed") == contents("new")
