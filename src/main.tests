@@ -1641,3 +1641,136 @@ test "if a failing editor's file can't be stamped, it's only offered if it needs
     expect (draft_named_in(running.stderr()) is not none) == (named == "<")
   })
 }
+
+// ## Drafts that were written by hand
+
+fn report_on_draft(list: Str, draft: Str, options: Str = "") -> CommandResult {
+  write_file("merges.txt", list)
+  write_file("draft.txt", draft)
+  run_command("merges.txt --resume draft.txt --report {options}")
+}
+
+test "--report says when another merge still makes a deleted one's token" with scenarios {
+  expected = """
+    5 merges: 1 deleted, 0 removed by the cascade, 4 kept in the same order.
+
+    Deleted by you:
+    # rank  left              right                 fired
+         2  ab                c                         7  merge 3 still makes abc
+
+    """
+
+  list = "a b 9\nb c 8\nab c 7\na bc 6\nabc d 5\n"
+  with_tool(() => {
+    expect report_on_draft(list, "0 a b 9\n1 b c 8\n3 a bc 6\n4 abc d 5\n")
+      == CommandResult { stdout: expected }
+  })
+}
+
+test "--report names each part that a removed merge lost" with scenarios {
+  expected = """
+    5 merges: 2 deleted, 2 removed by the cascade, 1 kept in the same order.
+
+    Deleted by you:
+    # rank  left              right                 fired
+         0  a                 b                         9
+         1  c                 d                         8
+
+    Removed by the cascade:
+    # rank  left              right                 fired
+         2  ab                e                         7  built on ab from deleted merge 0
+         3  abe               cd                        6  built on abe from removed merge 2 and cd from deleted merge 1
+
+    """
+
+  list = "a b 9\nc d 8\nab e 7\nabe cd 6\ne f 5\n"
+  with_tool(() => {
+    expect report_on_draft(list, "4 e f 5\n2 ab e 7\n3 abe cd 6\n")
+      == CommandResult { stdout: expected }
+  })
+}
+
+test "a draft may have a byte order mark, mixed line endings and an old refusal" with scenarios {
+  draft = "\u{feff}1 h e 80\r# mine\r0 ␣ t 90\r\n# REFUSED because of line 4.\n"
+    + "2 ␣t he 70  # REFUSED because it's above merge 1\r#3 < p 60\r4 <p > 50"
+  expected = """
+    5 merges: 1 deleted, 1 removed by the cascade, 3 kept in a new order.
+
+    Deleted by you:
+    # rank  left              right                 fired
+         3  <                 p                        60
+
+    Removed by the cascade:
+    # rank  left              right                 fired
+         4  <p                >                        50  built on <p from deleted merge 3
+
+    """
+
+  with_tool(() => {
+    expect report_on_draft(five, draft) == CommandResult { stdout: expected }
+  })
+}
+
+test "--report names a changed line before a misplaced one" with scenarios {
+  draft = "# REFUSED because of line 2.\n2 ␣t he 70\n0 ␣ t 90\n1 h e 81\n"
+  with_tool(() => {
+    ended = report_on_draft(five, draft)
+    expect (ended.exit_code, ended.stdout) == (1, "") and ended.stderr.contains("draft.txt:4")
+  })
+}
+
+test "with --only, --report names a line that's above a hidden part" with scenarios {
+  draft = "# Only merges with the or p are shown.\n3 ␣t he 70\n1 < p 85\n"
+  with_tool(() => {
+    ended = report_on_draft("Ġ t 90\n< p 85\nh e 80\nĠt he 70\n", draft, "--only p --only the")
+    expect (ended.exit_code, ended.stdout) == (1, "") and ended.stderr.contains("draft.txt:2")
+  })
+}
+
+test "a comment that's marked as ignored doesn't count against --only" with scenarios {
+  draft = """
+    # This text is for the list with checksum f3087c9535c5d32f, and covers 2 of its merges.
+    # Ignored: Only merges with < or h are shown.
+    3 < p 60
+    # Only merges with < are shown.
+
+    """
+
+  expected = """
+    5 merges: 1 deleted, 0 removed by the cascade, 4 kept in the same order.
+
+    Deleted by you:
+    # rank  left              right                 fired
+         4  <p                >                        50
+
+    """
+
+  with_tool(() => {
+    expect report_on_draft(five, draft, "--only '<'") == CommandResult { stdout: expected }
+  })
+}
+
+test "a hidden merge's line is noticed after a byte order mark, and between lone CRs"
+    with scenarios {
+  with_tool(() => {
+    ended = report_on_draft(five, "\u{feff}1 h e 80\r3 < p 60\r4 <p > 50\r", "--only '<'")
+    expect (ended.exit_code, ended.stdout) == (2, "") and ended.stderr.contains("--only")
+  })
+}
+
+test "with --only, a text of just comments deletes the merges that match" with scenarios {
+  expected = """
+    5 merges: 2 deleted, 0 removed by the cascade, 3 kept in the same order.
+
+    Deleted by you:
+    # rank  left              right                 fired
+         1  h                 e                        80
+         2  ␣t                he                       70
+
+    """
+
+  with_tool(() => {
+    expect report_on_draft(five, "# None of these are wanted.\n", "--only h")
+      == CommandResult { stdout: expected }
+  })
+}
