@@ -41,7 +41,7 @@ Options is cli.Cli {
 }
 
 // A list is saved only if it's the one that a report has described.
-claim before save_list(_, _, file) {
+claim before save_list(_, file) {
   any show_report(_, outcome) returned _ { outcome.survivors == file.list }
 }
 
@@ -212,7 +212,7 @@ spec fn is_file_or_missing(target: Path) -> Bool {
 }
 
 claim before file_changes.snapshot(target, _) { is_file_or_missing(target) }
-claim before review(target: target) { is_file_or_missing(target) }
+claim before edit_and_save(target: target) { is_file_or_missing(target.path) }
 
 // A run only writes or removes its own draft. It stamps the one that its editor left, or removes it
 // if its text cancels.
@@ -410,8 +410,7 @@ fn edit_until_confirmed(
   list: MergeList,
   only: Selection,
   tried: Trial?,
-  target: Path,
-  replaces_other: Bool,
+  target: Target,
   may_ask: Bool,
   edit work: Work,
 ) -> Outcome {
@@ -434,9 +433,9 @@ fn edit_until_confirmed(
     outcome = edit_until_accepted(list, only, edit work)
     show_report(list, outcome, tried)
     is_edit = outcome.survivors.merges != list.merges
-    if not (may_ask and (is_edit or replaces_other)) { return outcome }
+    if not (may_ask and (is_edit or target.holds_other)) { return outcome }
 
-    match question.ask(outcome.survivors.merges.size, target, replaces_other) {
+    match question.ask(outcome.survivors.merges.size, target.path, target.holds_other) {
       :yes => return outcome
       :edit_again => {
         work.go_back(list, only, tried)
@@ -450,9 +449,23 @@ fn edit_until_confirmed(
   }
 }
 
+// The file that the new list goes to.
+data Target {
+  path: Path,
+  seen: Snapshot,     // What it held when the run began.
+  holds_other: Bool,  // Whether that was something other than the list that was read.
+}
+
+// `seen_out` is what --out held, or none if the list goes back to its own file.
+fn Target.new(path: Path, take seen_out: Snapshot?, contents: [u8]) -> Target {
+  seen = seen_out else Snapshot { bytes: contents }
+  holds_other = seen.bytes is some(held) and held != contents
+  Target { path, seen, holds_other }
+}
+
 // An edit can take an hour, so this won't replace what somebody else has written meanwhile.
-fn save_list(path: Path, seen: Snapshot, file: MergeFile) {
-  seen.replace_if_unchanged(path, file.bytes(), mode: 0o666) catch e {
+fn save_list(target: Target, file: MergeFile) {
+  target.seen.replace_if_unchanged(target.path, file.bytes(), mode: 0o666) catch e {
     fail not_saved("couldn't write the new list: {e.unquoted()}")
   }
 }
@@ -532,25 +545,22 @@ fn with_draft(stop: Stop, work: Work) -> Stop {
   Stop { ..stop, message: "{stop.message}. Your text couldn't be kept: {e.unquoted()}" }
 }
 
-fn review(
+fn edit_and_save(
   file: MergeFile,
   only: Selection,
   tried: Trial?,
   stamps: Stamps,
   first_text: Str,
-  target: Path,
-  seen: Snapshot,
-  replaces_other: Bool,
+  target: Target,
   may_ask: Bool,
 ) {
   var work = Work { text: first_text, stamps, draft: new_draft_path() }
   {
-    outcome =
-      edit_until_confirmed(file.list, only, tried, target, replaces_other, may_ask, edit work)
-    save_list(target, seen, file.with_list(outcome.survivors))
+    outcome = edit_until_confirmed(file.list, only, tried, target, may_ask, edit work)
+    save_list(target, file.with_list(outcome.survivors))
     remove_draft(work.draft)
     count = outcome.survivors.merges.size.with_noun("merge", "merges")
-    io.print_error("Wrote {count} to {target.display()}.")
+    io.print_error("Wrote {count} to {target.path.display()}.")
   } catch stop {
     is_work = stop.is_declined or work.is_reopened_edit or work.text != first_text
     has_unsaved_work = is_work and not verdict.cancels(work.text)
@@ -583,12 +593,13 @@ fn print_report(list: MergeList, only: Selection, tried: Trial?, text: Str, sour
 
 fn run(options: Options) {
   may_write = not (options.print or options.report)
-  if may_write { check_target((options.out else options.list).path()) }
+  target_path = (options.out else options.list).path()
+  if may_write { check_target(target_path) }
 
   // --out may name the list itself. If this came after the list was read, a change between the two
   // would be overwritten.
-  seen_out: Snapshot? = if options.out is some(out) and may_write {
-    file_changes.snapshot(out.path()) catch e { fail cannot_start(e.unquoted()) }
+  seen_out: Snapshot? = if options.out is not none and may_write {
+    file_changes.snapshot(target_path) catch e { fail cannot_start(e.unquoted()) }
   } else {
     none
   }
@@ -617,12 +628,9 @@ fn run(options: Options) {
     print_text(text)
   } else if options.report {
     print_report(file.list, only, tried, text, (options.resume else options.list).path())
-  } else if options.out is some(out) and seen_out is some(seen) {
-    replaces_other = seen.bytes is some(held) and held != contents
-    review(file, only, tried, stamps, text, out.path(), seen, replaces_other, may_ask)
   } else {
-    seen = Snapshot { bytes: contents }
-    review(file, only, tried, stamps, text, path, seen, replaces_other: false, may_ask)
+    target = Target(target_path, seen_out, contents)
+    edit_and_save(file, only, tried, stamps, text, target, may_ask)
   }
 }
 
