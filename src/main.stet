@@ -6,7 +6,6 @@ import io
 import system
 import user
 import ./cascade { Outcome }
-import ./effect
 import ./listing { is_listing_of }
 import ./merge_file { MergeFile, is_file_of }
 import ./merges { Merge, MergeList }
@@ -18,6 +17,7 @@ import ./selection { Selection }
 import ./stamp { Stamps }
 import ./trial { Sample, Trial }
 import ./verdict { is_canceling, is_outcome_of, is_refusal_of }
+import ./view { View }
 
 // Opens a tokenizer's merge list in your editor, to prune and reorder it. Merges that were built on
 // a deleted one are removed too.
@@ -253,11 +253,16 @@ data Stop {
 // The user's latest text, which is copied to a draft whenever it changes.
 data Work {
   text: Text,
+  first_text: Str,  // The text that the run began with.
   stamps: Stamps,
   draft: Path,
   draft_error: io.Error? = none,  // Why the draft doesn't have this text.
   // The user went back to an edit, which may be one that was resumed.
   is_reopened_edit: Bool = false,
+}
+
+fn Work.new(first_text: Str, take stamps: Stamps) -> Work {
+  Work { text: first_text, first_text, stamps, draft: new_draft_path() }
 }
 
 fn cannot_start(message: Str) -> Stop { Stop { exit_code: 2, message } }
@@ -339,22 +344,22 @@ fn with_unstamped_file(stop: Stop, left: Path, e: io.Error) -> Stop {
   Stop { ..stop, message: "{stop.message}. {problem}" }
 }
 
-fn edit_until_accepted(list: MergeList, only: Selection, edit work: Work) -> Outcome {
+fn edit_until_accepted(view: View, edit work: Work) -> Outcome {
   claim if succeeds {
-    every merge in result.survivors.merges { list.merges.has(merge) }
+    every merge in result.survivors.merges { view.list.merges.has(merge) }
   }
 
   claim if succeeds {
     last user.any_editor returned :saved(saved)
       and saved == work.text
       and not is_canceling(saved)
-      and is_outcome_of(saved, list.merges, only, result)
-      and if is_listing_of(saved.line_list(), list.merges, only) {
-        result.survivors.merges == list.merges
+      and is_outcome_of(saved, view.list.merges, view.only, result)
+      and if is_listing_of(saved.line_list(), view.list.merges, view.only) {
+        result.survivors.merges == view.list.merges
       }
   }
 
-  claim if succeeds { has_causes(list.merges, result.fates) }
+  claim if succeeds { has_causes(view.list.merges, result.fates) }
 
   // It never ends without having given the editor the text of its last refusal.
   claim not (last verdict.judge returned :refused(marked, _) and not open_editor(marked) called)
@@ -363,14 +368,14 @@ fn edit_until_accepted(list: MergeList, only: Selection, edit work: Work) -> Out
     invariant not (last verdict.judge returned :refused(marked, _) and marked != work.text)
     invariant if user.any_editor called {
       last user.any_editor returned :saved(saved)
-        and is_refusal_of(saved, list.merges, only, work.text)
+        and is_refusal_of(saved, view.list.merges, view.only, work.text)
     } else {
       work.text == (old work).text
     }
 
     opened = copy work.text
     work.keep(open_editor(opened, work.stamps))
-    match verdict.judge(work.text, list, only) {
+    match verdict.judge(work.text, view.list, view.only) {
       :accepted(outcome) => return outcome
       :canceled => fail not_saved("the text is empty, so nothing was written")
       :refused(marked, _) => work.keep(marked)
@@ -391,29 +396,14 @@ fn page(text: Str) {
   }
 }
 
-fn report_on(list: MergeList, outcome: Outcome, tried: Trial?) -> Text {
-  proved require has_causes(list.merges, outcome.fates)
-
-  before = tried else return report.render(list.merges, outcome)
-  after = trial.run(before.sample, outcome.survivors.merges)
-  report.render(list.merges, outcome, effect.of(before, after, outcome))
-}
-
-fn show_report(list: MergeList, outcome: Outcome, tried: Trial?) {
-  proved require has_causes(list.merges, outcome.fates)
+fn show_report(view: View, outcome: Outcome) {
+  proved require has_causes(view.list.merges, outcome.fates)
   claim if succeeds { user.any_pager returned _ }
 
-  page(report_on(list, outcome, tried))
+  page(view.report_on(outcome))
 }
 
-fn edit_until_confirmed(
-  list: MergeList,
-  only: Selection,
-  tried: Trial?,
-  target: Target,
-  may_ask: Bool,
-  edit work: Work,
-) -> Outcome {
+fn edit_until_confirmed(view: View, target: Target, may_ask: Bool, edit work: Work) -> Outcome {
   // `save_draft` leaves a text that cancels as it is, and is given nothing else in its place.
   claim before save_draft(_, text, _) {
     if last user.any_editor returned :saved(saved) {
@@ -425,20 +415,21 @@ fn edit_until_confirmed(
 
   loop {
     invariant if user.any_editor called {
-      last user.any_editor returned :saved(saved) and is_reopening(saved, list, only, work.text)
+      last user.any_editor returned :saved(saved)
+        and is_reopening(saved, view.list, view.only, work.text)
     } else {
       work.text == (old work).text
     }
 
-    outcome = edit_until_accepted(list, only, edit work)
-    show_report(list, outcome, tried)
-    is_edit = outcome.survivors.merges != list.merges
+    outcome = edit_until_accepted(view, edit work)
+    show_report(view, outcome)
+    is_edit = outcome.survivors.merges != view.list.merges
     if not (may_ask and (is_edit or target.holds_other)) { return outcome }
 
     match question.ask(outcome.survivors.merges.size, target.path, target.holds_other) {
       :yes => return outcome
       :edit_again => {
-        work.go_back(list, only, tried)
+        work.go_back(view)
         work.is_reopened_edit = is_edit
       }
       :no => fail Stop {
@@ -489,15 +480,15 @@ fn save_draft(draft: Path, text: Str, stamps: Stamps) {
   io.save_private(draft, if verdict.cancels(text) { text } else { stamps.added(text) })
 }
 
-fn resumed_text(draft: Path, list: MergeList, only: Selection, stamps: Stamps) -> Text {
+fn resumed_text(draft: Path, view: View, stamps: Stamps) -> Text {
   text = read_draft(draft) catch e { fail cannot_start(e.unquoted()) }
   if stamps.mismatch(text) is some(mismatch) {
     fail cannot_start("{draft.display()} {explained(mismatch)}")
   }
 
   // A draft of the whole list may have edits to the merges that --only would leave where they were.
-  is_unmarked = stamp.selections_in(text).is_empty() and not only.texts.is_empty()
-  if is_unmarked and listing.has_hidden_line(text, list.merges, only) {
+  is_unmarked = stamp.selections_in(text).is_empty() and not view.only.texts.is_empty()
+  if is_unmarked and listing.has_hidden_line(text, view.list.merges, view.only) {
     fail cannot_start(
       "{draft.display()} has merges that don't match --only. If it's a draft of the whole list, "
         + "resume it without --only"
@@ -530,14 +521,14 @@ fn Work.keep(edit self, take text: Text) {
   save_draft(@draft, @text, @stamps) catch e { @draft_error = e }
 }
 
-fn Work.go_back(edit self, list: MergeList, only: Selection, tried: Trial?) {
+fn Work.go_back(edit self, view: View) {
   claim last reopening.with_deleted_merges(from, original, shown, _) returned text
     and from == (old self).text
-    and shown == only
-    and original == list.merges
+    and shown == view.only
+    and original == view.list.merges
     and text == @text
 
-  @keep(reopening.with_deleted_merges(@text, list.merges, only, tried))
+  @keep(reopening.with_deleted_merges(@text, view.list.merges, view.only, view.tried))
 }
 
 fn with_draft(stop: Stop, work: Work) -> Stop {
@@ -545,24 +536,17 @@ fn with_draft(stop: Stop, work: Work) -> Stop {
   Stop { ..stop, message: "{stop.message}. Your text couldn't be kept: {e.unquoted()}" }
 }
 
-fn edit_and_save(
-  file: MergeFile,
-  only: Selection,
-  tried: Trial?,
-  stamps: Stamps,
-  first_text: Str,
-  target: Target,
-  may_ask: Bool,
-) {
-  var work = Work { text: first_text, stamps, draft: new_draft_path() }
+fn edit_and_save(file: MergeFile, view: View, target: Target, may_ask: Bool, take work: Work) {
+  proved require view.list.merges == file.list.merges
+
   {
-    outcome = edit_until_confirmed(file.list, only, tried, target, may_ask, edit work)
+    outcome = edit_until_confirmed(view, target, may_ask, edit work)
     save_list(target, file.with_list(outcome.survivors))
     remove_draft(work.draft)
     count = outcome.survivors.merges.size.with_noun("merge", "merges")
     io.print_error("Wrote {count} to {target.path.display()}.")
   } catch stop {
-    is_work = stop.is_declined or work.is_reopened_edit or work.text != first_text
+    is_work = stop.is_declined or work.is_reopened_edit or work.text != work.first_text
     has_unsaved_work = is_work and not verdict.cancels(work.text)
     if not has_unsaved_work { remove_draft(work.draft) }
     fail if has_unsaved_work and stop.draft is none { with_draft(stop, work) } else { stop }
@@ -581,9 +565,9 @@ fn print_text(text: Str) {
 }
 
 // `source` is the file that the text came from.
-fn print_report(list: MergeList, only: Selection, tried: Trial?, text: Str, source: Path) {
-  match verdict.judge(text, list, only) {
-    :accepted(outcome) => print_text(report_on(list, outcome, tried))
+fn print_report(view: View, text: Str, source: Path) {
+  match verdict.judge(text, view.list, view.only) {
+    :accepted(outcome) => print_text(view.report_on(outcome))
     :canceled => fail not_saved("{source.display()} is empty, so there's no report")
     :refused(_, first) => fail not_saved(
       "{source.display()}:{first.line + 1}: the line is refused because {first.reason}"
@@ -610,9 +594,10 @@ fn run(options: Options) {
   only = select(options.only, file.list)
   words = read_sample(options.samples)
   tried: Trial? = if options.samples.is_empty() { none } else { trial.run(words, file.list.merges) }
+  view = View { list: file.list, only, tried }
   stamps = stamp.of(contents, file.list.merges, only)
   text = if options.resume is some(draft) {
-    resumed_text(draft.path(), file.list, only, stamps)
+    resumed_text(draft.path(), view, stamps)
   } else {
     // The sample's comments make no difference to a report.
     listing.render(
@@ -627,10 +612,10 @@ fn run(options: Options) {
   if options.print {
     print_text(text)
   } else if options.report {
-    print_report(file.list, only, tried, text, (options.resume else options.list).path())
+    print_report(view, text, (options.resume else options.list).path())
   } else {
     target = Target(target_path, seen_out, contents)
-    edit_and_save(file, only, tried, stamps, text, target, may_ask)
+    edit_and_save(file, view, target, may_ask, Work(text, stamps))
   }
 }
 
