@@ -290,8 +290,8 @@ claim before save_draft(draft, _, _) {
     or (last user.any_editor returned :draft_left(left, _) and left == draft)
 }
 
-// Every draft comes under `edit_until_confirmed`'s claim about texts that cancel.
-claim never uses save_draft except [edit_until_confirmed]
+// Every draft comes under `edit_and_save`'s claim about texts that cancel.
+claim never uses save_draft except [edit_and_save]
 
 // Nothing else writes a file, apart from drafts and whatever the editor and the pager do.
 claim never uses files except [

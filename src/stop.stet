@@ -2,8 +2,8 @@
 pub data Stop {
   exit_code: u8,
   message: Text,
-  draft: Path? = none,        // The file that holds the user's unsaved work.
-  is_declined: Bool = false,  // The user said no to an edit, which may be one that was resumed.
+  left_file: Path? = none,  // The file that a failing editor left, which isn't a draft yet.
+  draft: Path? = none,      // The file to offer for --resume.
 }
 
 pub fn cannot_start(message: Str) -> Stop { Stop { exit_code: 2, message } }

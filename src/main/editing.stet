@@ -4,21 +4,6 @@ part of main
 fn edit_and_save(file: MergeFile, view: View, target: Target, may_ask: Bool, take work: Work) {
   proved require view.list.merges == file.list.merges
 
-  {
-    outcome = edit_until_confirmed(view, target, may_ask, edit work)
-    save_list(target, file.with_list(outcome.survivors))
-    remove_draft(work.draft)
-    count = outcome.survivors.merges.size.with_noun("merge", "merges")
-    io.print_error("Wrote {count} to {target.path.display()}.")
-  } catch stop {
-    is_work = stop.is_declined or work.is_reopened_edit or work.text != work.first_text
-    has_unsaved_work = is_work and not verdict.cancels(work.text)
-    if not has_unsaved_work { remove_draft(work.draft) }
-    fail if has_unsaved_work and stop.draft is none { with_draft(stop, work) } else { stop }
-  }
-}
-
-fn edit_until_confirmed(view: View, target: Target, may_ask: Bool, edit work: Work) -> Outcome {
   // `save_draft` leaves a text that cancels as it is, and is given nothing else in its place.
   claim before save_draft(_, text, _) {
     if last user.any_editor returned :saved(saved) {
@@ -28,6 +13,18 @@ fn edit_until_confirmed(view: View, target: Target, may_ask: Bool, edit work: Wo
     }
   }
 
+  {
+    outcome = edit_until_confirmed(view, target, may_ask, edit work)
+    save_list(target, file.with_list(outcome.survivors))
+    remove_draft(work.draft)
+    count = outcome.survivors.merges.size.with_noun("merge", "merges")
+    io.print_error("Wrote {count} to {target.path.display()}.")
+  } catch stop {
+    fail work.settle_drafts(stop)
+  }
+}
+
+fn edit_until_confirmed(view: View, target: Target, may_ask: Bool, edit work: Work) -> Outcome {
   loop {
     invariant if user.any_editor called {
       last user.any_editor returned :saved(saved)
@@ -45,11 +42,11 @@ fn edit_until_confirmed(view: View, target: Target, may_ask: Bool, edit work: Wo
       :yes => return outcome
       :edit_again => {
         work.go_back(view)
-        work.is_reopened_edit = is_edit
+        work.last_answer = :went_back(is_edit)
       }
-      :no => fail Stop {
-        ..not_saved("you didn't say yes, so nothing was written"),
-        is_declined: true,
+      :no => {
+        work.last_answer = :declined
+        fail not_saved("you didn't say yes, so nothing was written")
       }
     }
   }
@@ -95,7 +92,7 @@ fn edit_until_accepted(view: View, edit work: Work) -> Outcome {
     }
 
     opened = copy work.text
-    work.keep(open_editor(opened, work.stamps))
+    work.keep(open_editor(opened))
     match verdict.judge(work.text, view.list, view.only) {
       :accepted(outcome) => return outcome
       :canceled => fail not_saved("the text is empty, so nothing was written")
@@ -109,15 +106,17 @@ fn edit_until_accepted(view: View, edit work: Work) -> Outcome {
   }
 }
 
-fn editor_failure(status: exec.ExitStatus) -> Text {
-  match status {
+fn editor_failure(status: exec.ExitStatus) -> Stop {
+  problem = match status {
     :exited(code) => "the editor failed with exit code {code}"
     :killed(signal) => "the editor was killed by signal {signal}"
     else => "the editor couldn't be run ({status})"
   }
+
+  not_saved("{problem}, so nothing was written")
 }
 
-fn open_editor(text: Str, stamps: Stamps) -> Text {
+fn open_editor(text: Str) -> Text {
   edited = user.any_editor(text, io.temp_folder(), ".txt") catch e {
     fail not_saved("couldn't pass the text to or from the editor: {e.unquoted()}")
   }
@@ -125,11 +124,8 @@ fn open_editor(text: Str, stamps: Stamps) -> Text {
   match edited {
     :saved(saved) => saved
     :no_editor => fail cannot_start("set VISUAL or EDITOR to your editor's command, such as nano")
-    :failed(status) => fail not_saved("{editor_failure(status)}, so nothing was written")
-    :draft_left(left, status) => {
-      stop = not_saved("{editor_failure(status)}, so nothing was written")
-      fail with_left_file(stop, left, stamps)
-    }
+    :failed(status) => fail editor_failure(status)
+    :draft_left(left, status) => fail Stop { ..editor_failure(status), left_file: left }
   }
 }
 
