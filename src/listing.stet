@@ -256,14 +256,6 @@ pub fn rank_on(line: Str, merges: [Merge], only: Selection) -> Size? {
   rank
 }
 
-// Whether the text has the line of a merge that isn't shown.
-pub fn has_hidden_line(text: Str, merges: [Merge], only: Selection) -> Bool {
-  text.trim_prefix("\u{feff}").split_in(plain_text.line_breaks).any(line => {
-    found = rank_on(line, merges, Selection {}) catch _ { none }
-    found is some(rank) and not only.shows(merges[rank])
-  })
-}
-
 pub fn read_edit(text: [Str], merges: [Merge], only: Selection) -> Edit {
   claim if succeeds {
     is_shown_order(result.order, merges, only) and is_edit_of(text, result)

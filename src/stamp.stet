@@ -2,11 +2,13 @@
 // text only says what's deleted by leaving it out, so with any other list, or any other --only, it
 // would delete merges that the user never saw.
 import xxh
+import ./listing
 import ./merges { Merge }
+import ./plain_text
 import ./selection { Selection }
 import ./spelling
 
-pub const opening = "# This text is for the list"
+const opening = "# This text is for the list"
 
 const count_closing = " of its merges."
 const selection_opening = "# Only merges with "
@@ -64,10 +66,24 @@ fn with_ignored(text: Str, start: Str, is_wrong: fn(Str) -> Bool) -> Text {
     + pieces[1..].map(rest => "{if is_wrong(rest) { ignored } else { start }}{rest}").join("")
 }
 
-// What a text's comments say that it's for, if that isn't this run.
-pub type Mismatch = other_list | other_texts(Text) | other_count(Text) | whole_list
+// Why a text isn't for this run.
+pub type Mismatch = other_list | other_texts(Text) | other_count(Text) | whole_list | hidden_merge
 
-pub fn Stamps.mismatch(self, text: Str) -> Mismatch? {
+// This follows the name of the text's file.
+pub fn Mismatch.explained(self) -> Text {
+  advice = "so it needs the same --only as it was made with"
+  match self {
+    :other_list => "is for another list, or the list has changed since. To use it anyway, and "
+      + "delete every merge that it doesn't have, take out its line \"{opening}…\""
+    :other_texts(named) => "says that it only shows the merges with {named}, {advice}"
+    :other_count(count) => "says that it covers {count} of the list's merges, {advice}"
+    :whole_list => "says that it's for the whole list, so it can only be resumed without --only"
+    :hidden_merge => "has merges that don't match --only. If it's a draft of the whole list, "
+      + "resume it without --only"
+  }
+}
+
+pub fn Stamps.mismatch(self, text: Str, merges: [Merge]) -> Mismatch? {
   has_plain_line = text.contains(@plain_line())
   counts = @counts_in(text)
   selections = selections_in(text)
@@ -80,9 +96,21 @@ pub fn Stamps.mismatch(self, text: Str) -> Mismatch? {
     return :other_count(other)
   }
 
-  // An older draft has the plain line even with --only, and then only its second line says so.
-  is_whole_list = has_plain_line and counts.is_empty() and selections.is_empty()
-  if is_whole_list and not @only.texts.is_empty() { :whole_list } else { none }
+  // What's left is a run with --only, and a text with no line about that. If it has one, the plain
+  // line doesn't mean the whole list, since an older draft has both.
+  if @only.texts.is_empty() or not selections.is_empty() { return none }
+  if has_plain_line and counts.is_empty() { return :whole_list }
+
+  // A draft of the whole list may have edits to the merges that --only would leave where they were.
+  if has_hidden_line(text, merges, @only) { :hidden_merge } else { none }
+}
+
+// Whether the text has the line of a merge that isn't shown.
+fn has_hidden_line(text: Str, merges: [Merge], only: Selection) -> Bool {
+  text.trim_prefix("\u{feff}").split_in(plain_text.line_breaks).any(line => {
+    found = listing.rank_on(line, merges, Selection {}) catch _ { none }
+    found is some(rank) and not only.shows(merges[rank])
+  })
 }
 
 fn is_one_word(text: Str) -> Bool {
@@ -106,7 +134,7 @@ fn Stamps.counts_in(self, text: Str) -> List<Str> {
   text.split_text(@count_opening())[1..].filter_map(count_after)
 }
 
-pub fn selections_in(text: Str) -> List<Str> {
+fn selections_in(text: Str) -> List<Str> {
   text.split_text(selection_opening)[1..].filter_map(selection_after)
 }
 

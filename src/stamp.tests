@@ -18,12 +18,12 @@ test "a comment that's at odds with the run is marked as ignored, and no other i
 test "a stamped text is for its own list alone" (text: Text, contents: List<u8>, other: List<u8>) {
   only = each(Selection {}, Selection { texts: ["a".bytes] })
   stamped = of(contents, [], only).added(text)
-  expect (of(other, [], only).mismatch(stamped) == :other_list) == (other != contents)
-  expect of(contents, [], only).mismatch(stamped) is none
+  expect (of(other, [], only).mismatch(stamped, []) == :other_list) == (other != contents)
+  expect of(contents, [], only).mismatch(stamped, []) is none
 }
 
 test "a text with no stamp is taken to be for any list" {
-  expect whole("a b 1\n").mismatch("# mine\n0 a b 1\n") is none
+  expect whole("a b 1\n").mismatch("# mine\n0 a b 1\n", []) is none
 }
 
 type Wanted = List<u8> where it.size > 0
