@@ -195,9 +195,9 @@ claim before verdict.judge(_, _, only) { is_asked_for(only) }
 claim before listing.render(_, _, only, _) { is_asked_for(only) }
 
 spec fn is_asked_for(only: Selection) -> Bool {
-  last select(texts, _) returned chosen
+  last select(terms, _) returned chosen
     and chosen == only
-    and any cli.read<Options>(_, _, _, _, _) returned options { options.only == texts }
+    and any cli.read<Options>(_, _, _, _, _) returned options { options.only == terms }
 }
 
 // The sample is read once, before the editor opens.

@@ -4,17 +4,17 @@ part proofs/selection
 import ./cascade { is_order }
 import ./merges { Merge, Token }
 
-// What --only looks for. With no texts, every merge is shown.
-pub data Selection { texts: List<Token> = [] }
+// What --only looks for: a term for each time that it's given. With none, every merge is shown.
+pub data Selection { terms: List<Token> = [] }
 
 pub spec fn is_shown(merge: Merge, only: Selection) -> Bool {
-  only.texts.is_empty() or any text in only.texts { (merge.left + merge.right).contains(text) }
+  only.terms.is_empty() or any term in only.terms { (merge.left + merge.right).contains(term) }
 }
 
 pub fn Selection.shows(self, merge: Merge) -> Bool {
   claim result == is_shown(merge, self)
 
-  @texts.is_empty() or @texts.any(text => merge.token.contains(text))
+  @terms.is_empty() or @terms.any(term => merge.token.contains(term))
 }
 
 pub spec fn is_hidden(merges: [Merge], only: Selection, rank: Int) -> Bool {
@@ -95,7 +95,7 @@ pub proof fn places_are_shared_out(left: [Size], merges: [Merge], only: Selectio
 
   // Deleting lines moves nothing, and without --only the text's order is the list's.
   claim if is_rising(left) { order == places }
-  claim if only.texts.is_empty() { order == left }
+  claim if only.terms.is_empty() { order == left }
 
   placed_has_each_rank(left, merges, only, merges.size)
   placed_fills_places(left, merges, only, merges.size)

@@ -1,12 +1,12 @@
 import ./samples { merges_of }
 
-fn matching(pairs: Str, texts: List<Token>) -> List<Text> {
+fn matching(pairs: Str, terms: List<Token>) -> List<Text> {
   merges_of(pairs)
-    .filter(merge => Selection { texts }.shows(merge))
+    .filter(merge => Selection { terms }.shows(merge))
     .map(merge => merge.token.utf8_lossy())
 }
 
-test "a merge is shown if its token has any of the texts, byte for byte" {
+test "a merge is shown if its token has any of the terms, byte for byte" {
   pairs = "t h, th e, T H, h e, é t"
   expect matching(pairs, []) == ["th", "the", "TH", "he", "ét"]
   expect matching(pairs, ["he".bytes]) == ["the", "he"]
@@ -17,7 +17,7 @@ test "a merge is shown if its token has any of the texts, byte for byte" {
 
 test "the lines that are left share out their places, and the other merges keep theirs" {
   merges = merges_of("a a, x a, b b, c c, x b, x c, d d, x d")
-  only = Selection { texts: ["x".bytes] }
+  only = Selection { terms: ["x".bytes] }
   expect only.arrange([7, 1, 5], merges) == [0, 7, 2, 3, 1, 6, 5]
   expect only.arrange([1, 4, 5, 7], merges) == [0, 1, 2, 3, 4, 5, 6, 7]
   expect only.arrange([], merges) == [0, 2, 3, 6]
@@ -35,6 +35,6 @@ test "any edit is arranged as a plain model has it" (lines: List<Line>) {
 
   for at, place in left.sorted() { seats[place] = left[at] }
 
-  expect Selection { texts: ["x".bytes] }.arrange(left, merges) == seats.filter_map(seat => seat)
+  expect Selection { terms: ["x".bytes] }.arrange(left, merges) == seats.filter_map(seat => seat)
   expect Selection {}.arrange(left, merges) == left
 }

@@ -1,6 +1,8 @@
 // The comments that tie a text to the list that it came from, and to the merges that it shows. A
 // text only says what's deleted by leaving it out, so with any other list, or any other --only, it
 // would delete merges that the user never saw.
+//
+// A text is what the user edits, and a term is what follows an --only.
 import xxh
 import ./listing
 import ./merges { Merge }
@@ -30,11 +32,11 @@ fn Stamps.plain_line(self) -> Text { "{opening} with checksum {@checksum}." }
 
 fn Stamps.count_opening(self) -> Text { "{opening} with checksum {@checksum}, and covers " }
 
-fn spelled(only: Selection) -> List<Text> { only.texts.map(text => spelling.readable(text)) }
+fn spelled(only: Selection) -> List<Text> { only.terms.map(term => spelling.readable(term)) }
 
 // The comments that a text begins with.
 pub fn Stamps.heading(self) -> List<Text> {
-  if @only.texts.is_empty() { return [@plain_line()] }
+  if @only.terms.is_empty() { return [@plain_line()] }
   [
     "{@count_opening()}{@shown_count}{count_closing}",
     "{selection_opening}{spelled(@only).join(" or ")}{selection_closing}",
@@ -43,13 +45,13 @@ pub fn Stamps.heading(self) -> List<Text> {
 
 // Makes the text say that it's for this run, whatever the user did to its comments. A stamp that's
 // missing goes last, so that the lines keep their numbers.
-pub fn Stamps.added(self, saved: Str) -> Text {
+pub fn Stamps.applied_to(self, saved: Str) -> Text {
   var text = with_ignored(saved, @count_opening(), rest => {
     count_after(rest) is some(count) and not @is_own_count(count)
   })
 
   text = with_ignored(text, selection_opening, rest => {
-    selection_after(rest) is some(named) and not @are_own_texts(named)
+    selection_after(rest) is some(named) and not @are_own_terms(named)
   })
 
   missing = @heading().filter(stamp => not text.contains(stamp)).join("\n")
@@ -67,7 +69,7 @@ fn with_ignored(text: Str, start: Str, is_wrong: fn(Str) -> Bool) -> Text {
 }
 
 // Why a text isn't for this run.
-pub type Mismatch = other_list | other_texts(Text) | other_count(Text) | whole_list | hidden_merge
+pub type Mismatch = other_list | other_terms(Text) | other_count(Text) | whole_list | hidden_merge
 
 // This follows the name of the text's file.
 pub fn Mismatch.explained(self) -> Text {
@@ -75,7 +77,7 @@ pub fn Mismatch.explained(self) -> Text {
   match self {
     :other_list => "is for another list, or the list has changed since. To use it anyway, and "
       + "delete every merge that it doesn't have, take out its line \"{opening}…\""
-    :other_texts(named) => "says that it only shows the merges with {named}, {advice}"
+    :other_terms(named) => "says that it only shows the merges with {named}, {advice}"
     :other_count(count) => "says that it covers {count} of the list's merges, {advice}"
     :whole_list => "says that it's for the whole list, so it can only be resumed without --only"
     :hidden_merge => "has merges that don't match --only. If it's a draft of the whole list, "
@@ -88,8 +90,8 @@ pub fn Stamps.mismatch(self, text: Str, merges: [Merge]) -> Mismatch? {
   counts = @counts_in(text)
   selections = selections_in(text)
   if text.contains(opening) and not has_plain_line and counts.is_empty() { return :other_list }
-  if selections.first_where(named => not @are_own_texts(named)) is some(other) {
-    return :other_texts(other)
+  if selections.first_where(named => not @are_own_terms(named)) is some(other) {
+    return :other_terms(other)
   }
 
   if counts.first_where(count => not @is_own_count(count)) is some(other) {
@@ -98,7 +100,7 @@ pub fn Stamps.mismatch(self, text: Str, merges: [Merge]) -> Mismatch? {
 
   // What's left is a run with --only, and a text with no line about that. If it has one, the plain
   // line doesn't mean the whole list, since an older draft has both.
-  if @only.texts.is_empty() or not selections.is_empty() { return none }
+  if @only.terms.is_empty() or not selections.is_empty() { return none }
   if has_plain_line and counts.is_empty() { return :whole_list }
 
   // A draft of the whole list may have edits to the merges that --only would leave where they were.
@@ -139,10 +141,10 @@ fn selections_in(text: Str) -> List<Str> {
 }
 
 fn Stamps.is_own_count(self, count: Str) -> Bool {
-  not @only.texts.is_empty() and count == "{@shown_count}"
+  not @only.terms.is_empty() and count == "{@shown_count}"
 }
 
-// Whether it names the same texts, in any order.
-fn Stamps.are_own_texts(self, named: Str) -> Bool {
+// Whether it names the same terms, in any order.
+fn Stamps.are_own_terms(self, named: Str) -> Bool {
   Set.of(named.split_text(" or ").map(word => "{word}")) == Set.of(spelled(@only))
 }

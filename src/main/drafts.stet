@@ -78,7 +78,7 @@ fn stamp_or_remove(left: Path, stamps: Stamps) -> Path? {
 
   // A failed write doesn't matter if it would have changed nothing.
   save_draft(left, text, stamps) catch e {
-    if stamps.added(text) != text { fail e }
+    if stamps.applied_to(text) != text { fail e }
   }
 
   left
@@ -102,7 +102,7 @@ fn save_draft(draft: Path, text: Str, stamps: Stamps) {
 
   claim never uses files except [io.save_private]
 
-  io.save_private(draft, if verdict.cancels(text) { text } else { stamps.added(text) })
+  io.save_private(draft, if verdict.cancels(text) { text } else { stamps.applied_to(text) })
 }
 
 // A draft that can't be removed does no harm.

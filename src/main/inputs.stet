@@ -7,15 +7,15 @@ fn parse_list(path: Path, contents: [u8]) -> MergeFile {
   }
 }
 
-fn select(texts: [cli.AnyText], list: MergeList) -> Selection {
+fn select(terms: [cli.AnyText], list: MergeList) -> Selection {
   claim if succeeds {
-    result.texts == texts.map(text => system.raw_name_bytes(text.text()))
+    result.terms == terms.map(term => system.raw_name_bytes(term.text()))
   }
 
-  if texts.any(text => text.text().is_empty()) { fail cannot_start("--only can't be empty") }
+  if terms.any(term => term.text().is_empty()) { fail cannot_start("--only can't be empty") }
 
-  only = Selection { texts: texts.map(text => system.raw_name_bytes(text.text())) }
-  if not texts.is_empty() and not list.merges.any(merge => only.shows(merge)) {
+  only = Selection { terms: terms.map(term => system.raw_name_bytes(term.text())) }
+  if not terms.is_empty() and not list.merges.any(merge => only.shows(merge)) {
     fail cannot_start("no merge matches --only")
   }
 
