@@ -18,11 +18,12 @@ import ./question
 import ./reopening
 import ./report { is_report_of }
 import ./review { has_causes }
+import ./saved_text { is_canceling }
 import ./selection { Selection }
 import ./stamp { Stamps }
 import ./stop { Stop, cannot_start, not_saved }
 import ./trial { Sample, Trial }
-import ./verdict { is_canceling, is_outcome_of, is_refusal_of }
+import ./verdict { is_outcome_of, is_refusal_of }
 import ./view { View }
 
 fn main() -> u8 {

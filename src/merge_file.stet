@@ -4,7 +4,7 @@ part proofs/merge_file
 import ./merges {
   Merge, MergeList, MissingPart, is_count, is_same_list, is_same_merge, is_well_built,
 }
-import ./plain_text { is_all_space }
+import ./plain_text { byte_order_mark, is_all_space }
 import ./spelling
 
 pub type MergeFile {
@@ -32,8 +32,6 @@ pub table Problem | message: Str {
 }
 
 pub data InvalidFile { line_number: Int, message: Text }
-
-const byte_order_mark = "\u{feff}"
 
 // ## What a file means
 

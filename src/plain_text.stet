@@ -1,5 +1,6 @@
 // The words and the lines of a text, and the facts about them that the formats' proofs need.
 
+pub const byte_order_mark = "\u{feff}"
 pub const line_breaks = ascii_set("\r\n")
 
 pub spec fn is_all_space(text: [u8]) -> Bool {

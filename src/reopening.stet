@@ -3,12 +3,11 @@ part proofs/reopening
 
 import ./listing { is_remark }
 import ./merges { Merge, MergeList }
-import ./plain_text { is_one_line, line_breaks }
+import ./plain_text { byte_order_mark, is_one_line, line_breaks }
+import ./saved_text { own_lines, own_part, saved_lines }
 import ./selection { Selection }
 import ./trial { Trial }
-import ./verdict { only_adds_remarks, own_lines, own_part, saved_lines }
-
-const byte_order_mark = "\u{feff}"
+import ./verdict { only_adds_remarks }
 
 data Line { text: Str, ending: Str }
 
@@ -39,7 +38,7 @@ pub fn with_deleted_merges(
 ) -> Text {
   claim only_adds_remarks(own_lines(saved_lines(result)), own_lines(saved_lines(saved)))
 
-  lines = without_refusals(lines_of(saved.trim_prefix(byte_order_mark)))
+  lines = untrimmed_own_lines(lines_with_endings(saved.trim_prefix(byte_order_mark)))
   missing = missing_ranks(lines, merges, only)
 
   var text = ""
@@ -54,13 +53,13 @@ pub fn with_deleted_merges(
 
       comment = "#{listing.line_for(rank, merges[rank], tried)}"
       proof comment_is_remark(content(text), content_of(lines[..gap]), comment)
-      add_line(edit text, Line { text: comment, ending })
+      add_with_ending(edit text, Line { text: comment, ending })
     }
 
     if lines.get(gap) is some(line) {
       prove content_of(lines[..gap + 1]) == content_of(lines[..gap]) + line_content(line.text)
       proof both_grow(content(text), content_of(lines[..gap]), line_content(line.text))
-      add_line(edit text, line)
+      add_with_ending(edit text, line)
     }
   }
 
@@ -75,7 +74,8 @@ pub fn with_deleted_merges(
   reopened
 }
 
-fn add_line(edit text: Text, line: Line) {
+// The user's lines keep their own endings, where `plain_text.add_line` always writes an LF.
+fn add_with_ending(edit text: Text, line: Line) {
   proved require is_between_lines(text) and is_line(line)
   claim is_between_lines(text) and content(text) == content(old text) + line_content(line.text)
 
@@ -85,8 +85,9 @@ fn add_line(edit text: Text, line: Line) {
   text.add(line.ending)
 }
 
-// A last line with no ending gets that of the line above, since a comment may have to follow it.
-fn lines_of(text: Str) -> List<Line> {
+// These lines are written back, so they need the endings that `saved_text.lines_in` drops. A last
+// line with no ending gets that of the line above, since a comment may have to follow it.
+fn lines_with_endings(text: Str) -> List<Line> {
   claim content_of(result) == content(text) and every line in result { is_line(line) }
 
   var lines = List<Line>(), rest = text
@@ -110,8 +111,9 @@ fn lines_of(text: Str) -> List<Line> {
   lines
 }
 
-// The text has been accepted, so a refusal that's still in it is no longer true.
-fn without_refusals(lines: [Line]) -> List<Line> {
+// The text has been accepted, so a refusal that's still in it is no longer true. Unlike
+// `saved_text.trimmed_own_lines`, this keeps the trailing spaces that the user typed.
+fn untrimmed_own_lines(lines: [Line]) -> List<Line> {
   proved require every line in lines { is_line(line) }
   claim content_of(result) == content_of(lines) and every line in result { is_line(line) }
 
@@ -120,13 +122,12 @@ fn without_refusals(lines: [Line]) -> List<Line> {
     invariant content_of(cleaned) == content_of(lines[..at])
     invariant every done in cleaned { is_line(done) }
 
-    (before, refusal) = line.text.cut_text(listing.marker)
-    own = if refusal is none { before } else { before.trim_end() }
+    prove lines[..at + 1] == lines[..at] + [line]
+    own = saved_text.without_refusal(line.text) else continue
     prove own == line.text or own == own_part(line.text)
     proof own_part_is_own(line.text)
     prove line_content(own) == line_content(line.text)
-    prove lines[..at + 1] == lines[..at] + [line]
-    if refusal is none or not own.is_empty() { cleaned.push(Line { ..line, text: own }) }
+    cleaned.push(Line { ..line, text: own })
   }
 
   cleaned

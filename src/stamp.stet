@@ -6,7 +6,7 @@
 import xxh
 import ./listing
 import ./merges { Merge }
-import ./plain_text
+import ./saved_text
 import ./selection { Selection }
 import ./spelling
 
@@ -109,7 +109,7 @@ pub fn Stamps.mismatch(self, text: Str, merges: [Merge]) -> Mismatch? {
 
 // Whether the text has the line of a merge that isn't shown.
 fn has_hidden_line(text: Str, merges: [Merge], only: Selection) -> Bool {
-  text.trim_prefix("\u{feff}").split_in(plain_text.line_breaks).any(line => {
+  saved_text.lines_in(text).any(line => {
     found = listing.rank_on(line, merges, Selection {}) catch _ { none }
     found is some(rank) and not only.shows(merges[rank])
   })

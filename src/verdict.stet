@@ -9,6 +9,7 @@ import ./merges { Merge, MergeList }
 import ./plain_text { add_line, is_at_line_start, is_one_line }
 import ./reordering { Misplaced }
 import ./review
+import ./saved_text { is_blank, is_canceling, is_only_ours, own_lines, own_part, saved_lines }
 import ./selection { Selection, is_hidden, is_rising, shown_ranks, whole_order }
 import ./spelling
 
@@ -18,42 +19,6 @@ pub type Verdict =
   // That's counted in the text as it was saved, with any comments from an earlier refusal.
   | refused(marked: Text, first: Complaint)
   | canceled
-
-const spaces = ascii_set(" \t\n\r\u{c}")
-
-// The saved text's lines, without their endings or a byte order mark.
-pub spec fn saved_lines(saved: Str) -> [[u8]] {
-  claim every line in result { not line.has('\n') and not line.has('\r') }
-
-  saved.lines().flat_map(line => line.bytes.parts('\r'))
-}
-
-// The line without our comment, or any spaces at its end.
-pub spec fn own_part(line: [u8]) -> [u8] {
-  comment = first_split_index(line, marker, 0)
-  (if comment < 0 { line } else { line[..comment] }).trim_end_chars(spaces)
-}
-
-spec fn is_only_ours(line: [u8]) -> Bool {
-  first_split_index(line, marker, 0) >= 0 and own_part(line).size == 0
-}
-
-// What the user wrote, apart from our comments.
-pub spec fn own_lines(lines: [[u8]]) -> [[u8]] {
-  lines.filter(line => not is_only_ours(line)).map(line => own_part(line))
-}
-
-spec fn is_blank(text: [[u8]]) -> Bool {
-  every line in text {
-    every code in utf8_chars(line) { is_blank_char(code) }
-  }
-}
-
-pub spec fn is_canceling(saved: Str) -> Bool {
-  opaque
-
-  is_blank(own_lines(saved_lines(saved)))
-}
 
 // Whether the line can't be read or, once they all can, is above a merge that makes its part.
 spec fn is_faulty(text: [[u8]], at: Int, merges: [Merge], only: Selection) -> Bool {
@@ -104,13 +69,6 @@ pub spec fn is_outcome_of(saved: Str, merges: [Merge], only: Selection, outcome:
       == order.filter(rank => outcome.fates[rank] == :kept).map(rank => merges[rank])
 }
 
-// Whether `judge` would take the text as a cancel.
-pub fn cancels(saved: Str) -> Bool {
-  claim result == is_canceling(saved)
-
-  without_refusals(lines_in(saved)).all(line => line.is_blank())
-}
-
 pub fn judge(saved: Str, list: MergeList, only: Selection) -> Verdict {
   claim if result is :accepted(outcome) {
     every merge in outcome.survivors.merges { list.merges.has(merge) }
@@ -157,9 +115,9 @@ pub fn judge(saved: Str, list: MergeList, only: Selection) -> Verdict {
     listing_is_unedited(saved, list.merges, only)
   }
 
-  lines = lines_in(saved)
-  text = without_refusals(lines)
-  if text.all(line => line.is_blank()) { return :canceled }
+  lines = saved_text.lines_in(saved)
+  text = saved_text.trimmed_own_lines(lines)
+  if saved_text.has_nothing(text) { return :canceled }
 
   edited = listing.read_edit(text, list.merges, only) catch complaints {
     return :refused(with_refusals(text, complaints.lines), first_of(complaints.lines, lines))
@@ -219,36 +177,6 @@ spec fn are_complaints_about(
   }
 }
 
-// Some editors can end lines with a lone CR. If that didn't count, the first comment would run on
-// over every merge, and delete them all.
-fn lines_in(saved: Str) -> List<Str> {
-  claim result == saved_lines(saved)
-
-  saved.lines().flat_map(line => line.split('\r').list())
-}
-
-// Takes out the comments from the last refusal, and leaves the user's own.
-fn without_refusals(lines: [Str]) -> List<Str> {
-  claim result == own_lines(lines)
-
-  var cleaned = List<Str>()
-  for line in lines {
-    if without_refusal(line) is some(own) { cleaned.push(own) }
-  }
-
-  cleaned
-}
-
-// Returns none if the whole line is ours.
-fn without_refusal(line: Str) -> Str? {
-  claim (result is none) == is_only_ours(line)
-  claim if result is some(own) { own == own_part(line) }
-
-  (before, refusal) = line.cut_text(marker)
-  own = before.trim_end()
-  if refusal is none or not own.is_empty() { own } else { none }
-}
-
 // The complaints count only the user's own lines, and the result counts all that were saved.
 fn first_of(complaints: [Complaint], lines: [Str]) -> Complaint {
   proved require not complaints.is_empty()
@@ -263,7 +191,7 @@ fn first_of(complaints: [Complaint], lines: [Str]) -> Complaint {
   for index, line in lines {
     invariant own_above == own_lines(lines[..index]).size <= first.line
 
-    if without_refusal(line) is none { continue }
+    if saved_text.without_refusal(line) is none { continue }
     if own_above == first.line { return Complaint { ..first, line: index } }
     own_above += 1
   }

@@ -64,14 +64,14 @@ fn Work.is_worth_keeping(self) -> Bool {
     :went_back(is_edit) => is_edit
   }
 
-  (is_answered_for or @text != @first_text) and not verdict.cancels(@text)
+  (is_answered_for or @text != @first_text) and not saved_text.cancels(@text)
 }
 
 // Rewrites the file that a failing editor left as a draft, and returns its path. If its text
 // cancels, this removes it and returns none.
 fn stamp_or_remove(left: Path, stamps: Stamps) -> Path? {
   text = read_draft(left)
-  if verdict.cancels(text) {
+  if saved_text.cancels(text) {
     remove_draft(left)
     return none
   }
@@ -102,7 +102,7 @@ fn save_draft(draft: Path, text: Str, stamps: Stamps) {
 
   claim never uses files except [io.save_private]
 
-  io.save_private(draft, if verdict.cancels(text) { text } else { stamps.applied_to(text) })
+  io.save_private(draft, if saved_text.cancels(text) { text } else { stamps.applied_to(text) })
 }
 
 // A draft that can't be removed does no harm.
