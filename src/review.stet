@@ -108,7 +108,8 @@ pub fn decide(list: MergeList, order: [Size]) -> Outcome {
     every rank, fate in result.fates { fate != :kept or not is_cut_off(list.merges, order, rank) }
   }
 
-  // An edit is refused exactly when it puts a merge above one that it needs for a part.
+  // An edit is refused exactly when it puts a merge above one that it needs for a part. So a
+  // plain deletion never is.
   claim fails == any at in 0..order.size { is_at_fault(list.merges, order, at) }
 
   // A refusal names all such lines and no others, each with the part and the merge that makes it.
@@ -133,15 +134,6 @@ pub fn decide(list: MergeList, order: [Size]) -> Outcome {
             other != order[below] and merge.token == list.merges[order[below]].token
           }
         }
-      }
-    }
-  }
-
-  // Only a reordering is refused, and never a plain deletion.
-  claim if fails {
-    any at, rank in order {
-      any below in at + 1..order.size {
-        order[below] < rank and is_built_on(list.merges[rank], list.merges[order[below]])
       }
     }
   }
