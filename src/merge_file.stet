@@ -1,9 +1,7 @@
 // The merge list's file: an optional `#version` line, and then `LEFT RIGHT COUNT` on each line.
 part proofs/merge_file
 
-import ./merges {
-  Merge, MergeList, MissingPart, is_count, is_same_list, is_same_merge, is_well_built,
-}
+import ./merges { Merge, MergeList, is_count, is_same_list, is_same_merge, is_well_built }
 import ./plain_text { byte_order_mark, is_all_space }
 import ./spelling
 

@@ -1,5 +1,5 @@
 // Finds the lines that the user moved above one of their own parts.
-import ./cascade { Fate, is_cascade, is_missing, lacks }
+import ./cascade { Fate, is_cascade, lacks }
 import ./merges { Merge, Token }
 
 // The line at position `at` needs `part`, which the merge of rank `maker` now makes below it.

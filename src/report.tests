@@ -88,7 +88,7 @@ test "the number of words that split differently has commas" {
   expect tried("a b", [], text).has("Words that split differently (20 of 1,001):")
 }
 
-// What the report says after the merges that go, worked out from the ticket's words.
+// A slow model of the report's last two sections, which are about the sample.
 fn plain_sections(list: MergeList, kept: [Size], words: [Text]) -> List<Text> {
   survivors = kept.map(rank => list.merges[rank])
   var lines = List<Text>(), idle = List<Text>(), changes = List<(Int, Text, Text)>()

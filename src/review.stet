@@ -1,7 +1,7 @@
 // Accepts or refuses an edit. The claims here say what that means for the user, in terms of the
 // list as it was trained, and not of how the cascade works.
 import ./cascade { Fate, Outcome, is_cascade, is_order, is_supplied }
-import ./merges { Merge, MergeList, Token, is_made_before, is_well_built }
+import ./merges { Merge, MergeList, Token, is_well_built }
 import ./reordering { Misplaced, is_made_below, is_misplaced }
 
 pub data Refused { lines: List<Misplaced> }

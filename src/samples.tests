@@ -32,7 +32,8 @@ pub fn list_from(picks: [(u8, u8)]) -> MergeList {
   list_of(pairs.first_items(100).join(","))
 }
 
-// A slow model of the ticket's rule. It returns the word's tokens, and the rank of each join.
+// A slow model of the tokenizer: it joins the adjacent pair whose merge comes first, leftmost on a
+// tie, until there's none. It returns the word's tokens, and the rank of each join.
 pub fn plain_tokens(word: [u8], list: [Merge]) -> (List<List<u8>>, List<Size>) {
   var tokens: List<List<u8>> = word.map(byte => concat([[byte]])), joins = List<Size>()
   loop {

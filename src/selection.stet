@@ -72,7 +72,7 @@ pub spec fn undeleted_ranks(left: [Size], merges: [Merge], only: Selection, end:
     .filter(rank => is_hidden(merges, only, rank) or any line in left { line == rank })
 }
 
-// What `whole_order` comes to, in the ticket's terms.
+// What `whole_order` means for the user.
 pub proof fn places_are_shared_out(left: [Size], merges: [Merge], only: Selection) {
   require is_shown_order(left, merges, only), Size.of(merges.size) is not none
 

@@ -1,5 +1,5 @@
 #!/usr/bin/env python3
-"""Tries samples of the largest sizes, and checks the output against a model of the ticket."""
+"""Tries samples of the largest sizes, and checks the output against a slow model."""
 import os
 import random
 import re
