@@ -1,4 +1,4 @@
-import ./samples { list_of }
+import ./test_lists { list_of }
 
 fn fates_after(pairs: Str, order: [Size]) -> List<Fate> { run(list_of(pairs), order).fates }
 

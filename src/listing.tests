@@ -1,4 +1,4 @@
-import ./samples { merges_of }
+import ./test_lists { merges_of }
 
 test "each merge has a line with its rank, its parts and its count" {
   text = render(

@@ -7,7 +7,7 @@ import server/scenarios {
   start_command, write_file,
 }
 
-const sample = "#version: 0.2\nĠ t 90\nh e 80\nĠt he 70\n< p 60\n<p > 50\nĠ <p> 40\n"
+const six = "#version: 0.2\nĠ t 90\nh e 80\nĠt he 70\n< p 60\n<p > 50\nĠ <p> 40\n"
 
 // What a user might save. `pruned` deletes `< p` and swaps the first two merges.
 const pruned = "1 h e 80\n0 ␣ t 90\n2 ␣t he 70\n4 <p > 50\n5 ␣ <p> 40\n"
@@ -60,7 +60,7 @@ fn fake_shell(_name: Str) -> u8 {
 
 fn with_tool(scene: fn()) {
   files: [(Str, [u8]); 5] = [
-    ("merges.txt", sample),
+    ("merges.txt", six),
     ("pruned", pruned),
     ("misordered", misordered),
     ("empty", ""),
@@ -91,7 +91,7 @@ test "--print changes nothing, even with --out" with scenarios {
   with_tool(() => {
     expect run_command("EDITOR=type:pruned merges.txt --print -o " + each("new", "temp")).exit_code
       == 0
-    expect read_file("merges.txt") == sample and read_file("new") is none
+    expect read_file("merges.txt") == six and read_file("new") is none
   })
 }
 
@@ -120,7 +120,7 @@ test "an edit is cascaded, reported and saved" with scenarios {
 }
 
 test "an unedited text writes the same bytes" with scenarios {
-  contents = each(sample, "", "\u{feff}a\tb  01\r\nab c", "# # 1\n\n")
+  contents = each(six, "", "\u{feff}a\tb  01\r\nab c", "# # 1\n\n")
   with_tool(() => {
     write_file("in", contents)
     expect run_command("EDITOR=quit in --out new").exit_code == 0
@@ -131,7 +131,7 @@ test "an unedited text writes the same bytes" with scenarios {
 test "--out leaves the input alone, unless it names it" with scenarios {
   with_tool(() => {
     expect run_command("EDITOR=type:pruned merges.txt -o new").exit_code == 0
-    expect read_file("merges.txt") == sample and read_file("new") == pruned_list
+    expect read_file("merges.txt") == six and read_file("new") == pruned_list
     expect run_command("EDITOR=type:pruned merges.txt -o merges.txt").exit_code == 0
     expect read_file("merges.txt") == pruned_list
   })
@@ -162,7 +162,7 @@ test "an edit that isn't finished writes nothing" with scenarios {
     ended = run_command("EDITOR={how.editor} merges.txt")
     expect ended.exit_code == how.exit_code and ended.stdout == ""
     expect ended.stderr.starts_with("merge-review: {how.message}")
-    expect read_file("merges.txt") == sample
+    expect read_file("merges.txt") == six
   })
 }
 
@@ -171,7 +171,7 @@ test "nothing is written if the report can't be shown" with scenarios {
     ended = run_command("EDITOR=type:pruned PAGER=broken-pager merges.txt", has_terminal: true)
     expect ended.exit_code == 1
     expect ended.stderr.starts_with("merge-review: the report couldn't be shown")
-    expect read_file("merges.txt") == sample
+    expect read_file("merges.txt") == six
     expect read_file(draft_named_in(ended.stderr) else "") == as_draft(pruned)
   })
 }
@@ -191,7 +191,7 @@ test "of two reviews at once, the later one doesn't overwrite the earlier" with 
 test "another program's change is kept, at any point before the editor closes" with scenarios {
   options = each("", "-o merges.txt")
   operation = each(1..=40)
-  changed = sample + "x y 1\n"
+  changed = six + "x y 1\n"
   with_tool(() => {
     (_, was_changed) = sim.pause_at_file_operation(
       operation,
@@ -206,7 +206,7 @@ test "another program's change is kept, at any point before the editor closes" w
 
     if operation == 1 { expect was_changed == true }
     if operation == 40 { expect was_changed != true }  // So no operation was left out.
-    expect read_file("merges.txt") == if was_changed == true { changed } else { sample }
+    expect read_file("merges.txt") == if was_changed == true { changed } else { six }
   })
 }
 
@@ -224,7 +224,7 @@ test "whatever fails, a list that's replaced in place is the old one or the new 
 fn plain_stamp(list: Str) -> Text { stamp.of(list, [], Selection {}).heading()[0] }
 
 // The texts that these tests type have no comments, so a draft gets the list's stamp back.
-fn as_draft(text: Str) -> Text { "{text}{plain_stamp(sample)}\n" }
+fn as_draft(text: Str) -> Text { "{text}{plain_stamp(six)}\n" }
 
 fn draft_named_in(message: Str) -> Str? { message.cut_text("--resume ").1?.trim() }
 
@@ -273,7 +273,7 @@ test "an edit outlasts a run that's stopped while its report is open" with scena
     scenarios.wait(1s)
     running.signal(each(:hup, :term, :kill))
     scenarios.wait(1m)
-    expect read_file("merges.txt") == sample
+    expect read_file("merges.txt") == six
     expect temp_files().size == 1
     expect run_command("EDITOR=quit merges.txt --resume temp/{temp_files()[0]}").exit_code == 0
     expect read_file("merges.txt") == pruned_list
@@ -288,7 +288,7 @@ test "a disk that's too full for the draft doesn't stop the review, and no draft
     scenarios.wait(1s)
     main_host().edit_disk(disk => { disk.max_file_size = room })
     expect running.wait_for_exit(1m) == if room == 0 { 1 } else { 0 }
-    expect read_file("merges.txt") == if room == 0 { sample } else { pruned_list }
+    expect read_file("merges.txt") == if room == 0 { six } else { pruned_list }
     expect running.stderr().contains("Your text couldn't be kept") == (room == 0)
     expect draft_named_in(running.stderr()) is none and temp_files() == []
   })
@@ -305,7 +305,7 @@ test "a draft can be resumed even if the editor saved a comment that isn't UTF-8
 }
 
 test "resuming a draft doesn't delete merges that the list has gained since" with scenarios {
-  grown = sample + "x y 1\n"
+  grown = six + "x y 1\n"
   with_tool(() => {
     running = start_command("EDITOR=drop:60,think merges.txt")
     scenarios.wait(1s)
@@ -317,7 +317,7 @@ test "resuming a draft doesn't delete merges that the list has gained since" wit
     expect ended.exit_code == 2 and ended.stderr.contains("the list has changed since")
 
     // As the message says, it can be used anyway without its stamp.
-    write_file("anyway", (read_file(draft) else "").replace(plain_stamp(sample), ""))
+    write_file("anyway", (read_file(draft) else "").replace(plain_stamp(six), ""))
     expect run_command("EDITOR=quit merges.txt --resume anyway").exit_code == 0
   })
 }
@@ -357,13 +357,13 @@ test "any draft is resumed on the list that it came from, and never on another" 
   // These two are never handed back to the program, so they rely on the listing's comments.
   if source is :printed | :editor_killed and step != "drop:60" { return }
 
-  now = each(sample, sample + "x y 1\n", sample.replace("< p 60", "< p 61"), pruned_list, "")
+  now = each(six, six + "x y 1\n", six.replace("< p 60", "< p 61"), pruned_list, "")
   with_tool(() => {
     draft = leave_draft(source, step)
     write_file("merges.txt", now)
     ended = run_command("EDITOR=quit merges.txt --resume {draft}")
-    expect read_file("merges.txt") == if now == sample { expected } else { now }
-    expect ended.exit_code == if now == sample { 0 } else { 2 }
+    expect read_file("merges.txt") == if now == six { expected } else { now }
+    expect ended.exit_code == if now == six { 0 } else { 2 }
     expect read_file(draft) is not none
   })
 }
@@ -392,7 +392,7 @@ test "on a terminal, the list is written after a yes and not before" with scenar
     running = start_on_terminal("EDITOR=type:pruned merges.txt {options}")
     expect running.terminal_output() == asked_about_pruned.replace("merges.txt", target)
     expect (read_file("paged") else "").starts_with("6 merges: 1 deleted")
-    expect read_file("merges.txt") == sample and read_file("new") is none
+    expect read_file("merges.txt") == six and read_file("new") is none
     answer(running, each("y", "Y", "yes", "YES", "yEs"))
     expect running.exit_code() == 0 and read_file(target) == pruned_list
     expect temp_files() == []
@@ -405,7 +405,7 @@ test "any other line asks again" with scenarios {
     running = start_on_terminal("EDITOR=type:pruned merges.txt")
     answer(running, line)
     expect running.terminal_output() == asked_about_pruned.repeat(2)
-    expect read_file("merges.txt") == sample
+    expect read_file("merges.txt") == six
     answer(running, "y")
     expect running.exit_code() == 0 and read_file("merges.txt") == pruned_list
   })
@@ -418,7 +418,7 @@ test "no, or the end of the input, writes nothing and names the draft" with scen
     running = start_on_terminal(command)
     if line is some(typed) { answer(running, typed) } else { running.close_input() }
     expect running.wait_for_exit(1s) == 1
-    expect read_file("merges.txt") == sample and read_file("new") is none
+    expect read_file("merges.txt") == six and read_file("new") is none
     expect read_file(draft_named_in(running.terminal_output()) else "") == as_draft(pruned)
   })
 }
@@ -429,7 +429,7 @@ test "a run that's stopped at the question writes nothing, and its draft stays" 
     running.signal(each(:int, :hup, :term, :kill))
     scenarios.wait(1m)
     expect running.exit_code() is some(code) and code != 0
-    expect read_file("merges.txt") == sample
+    expect read_file("merges.txt") == six
     expect temp_files().map(name => read_file("temp/{name}") else "") == [as_draft(pruned)]
   })
 }
@@ -448,7 +448,7 @@ test "a review that's saved while another waits for its answer isn't overwritten
 }
 
 test "there's no question with --yes, or if every merge stays in its old order" with scenarios {
-  (command, expected) = each(("EDITOR=type:pruned --yes", pruned_list), ("EDITOR=quit", sample))
+  (command, expected) = each(("EDITOR=type:pruned --yes", pruned_list), ("EDITOR=quit", six))
   with_tool(() => {
     running = start_on_terminal("{command} merges.txt -o new")
     expect running.exit_code() == 0 and times_asked(running) == 0
@@ -482,14 +482,14 @@ test "--yes overrides no refusal, and does nothing with --print" with scenarios 
   with_tool(() => {
     expect run_command("merges.txt --yes --print") == run_command("merges.txt --print")
     expect start_on_terminal("EDITOR=type:misordered merges.txt --yes").exit_code() == 1
-    expect read_file("merges.txt") == sample
+    expect read_file("merges.txt") == six
 
     write_file("bad", "t he 70\nh e 80\n")
     unbuilt = run_command("bad --yes")
     expect unbuilt.exit_code == 2 and unbuilt.stderr.contains("bad:1")
 
     write_file("draft", as_draft(pruned))
-    write_file("merges.txt", sample + "i n 40\n")
+    write_file("merges.txt", six + "i n 40\n")
     stale = run_command("merges.txt --yes --resume draft")
     expect stale.exit_code == 2 and stale.stderr.contains("another")
   })
@@ -504,7 +504,7 @@ test "going back and saving the text as it came gives the same report and questi
       answer(running, each("e", "E", "edit", "Edit"))
       expect read_file("opened")
         == pruned.replace("4 <p", "#     3  <                 p                        60\n4 <p")
-      expect read_file("paged") == first_report and read_file("merges.txt") == sample
+      expect read_file("paged") == first_report and read_file("merges.txt") == six
       expect running.terminal_output() == asked_about_pruned.repeat(round)
     }
 
@@ -715,7 +715,7 @@ test "with --yes, or no terminal, an existing --out is replaced unasked" with sc
     write_file("pruned.txt", three)
     command = "EDITOR=quit PAGER=saving-pager merges.txt --out pruned.txt {options}"
     expect run_command(command, has_terminal: has_terminal).exit_code == 0
-    expect read_file("pruned.txt") == sample
+    expect read_file("pruned.txt") == six
   })
 }
 
@@ -1106,7 +1106,7 @@ test "--report prints what saving the text would page, and does nothing else" wi
 
     expect running.wait_for_exit(1s) == 0 and times_asked(running) == 0
     expect ["closed", "paged", "new"].all(name => read_file(name) is none) and temp_files() == []
-    expect read_file("merges.txt") == sample and read_file("pruned") == pruned
+    expect read_file("merges.txt") == six and read_file("pruned") == pruned
 
     printed = run_command("merges.txt --report {options} {target}")
     expect start_on_terminal("EDITOR=quit merges.txt --yes {options}").exit_code() == 0

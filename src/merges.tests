@@ -1,4 +1,4 @@
-import ./samples { list_of }
+import ./test_lists { list_of }
 
 test "a list may be built on bytes and on earlier merges" {
   expect list_of("").merges.is_empty()

@@ -1,9 +1,9 @@
 import ./merges { MergeList }
 import ./report
-import ./samples { list_of }
+import ./test_lists { list_of }
 import ./verdict
 
-fn sample() -> MergeList { list_of("a b, ab c, # #, abc d") }
+fn four_merges() -> MergeList { list_of("a b, ab c, # #, abc d") }
 
 // Each merge's line as it's first printed, behind a #.
 const comments: [Text; 4] = [
@@ -15,7 +15,7 @@ const comments: [Text; 4] = [
 
 // Writes "[2]" for the comment that brings back merge 2.
 fn reopened(saved: Str) -> Text {
-  var text = with_deleted_merges(saved, sample().merges, Selection {})
+  var text = with_deleted_merges(saved, four_merges().merges, Selection {})
   for rank, comment in comments { text = text.replace(comment, "[{rank}]") }
   text
 }
@@ -64,8 +64,8 @@ test "the comments of a refusal that has been mended are taken out" {
 }
 
 fn report_of(saved: Str) -> Text? {
-  :accepted(outcome) = verdict.judge(saved, sample(), Selection {}) else return none
-  report.render(sample().merges, outcome)
+  :accepted(outcome) = verdict.judge(saved, four_merges(), Selection {}) else return none
+  report.render(four_merges().merges, outcome)
 }
 
 test "whatever was deleted, taking out each # gives the text that was first printed" {
@@ -76,7 +76,7 @@ test "whatever was deleted, taking out each # gives the text that was first prin
     if (kept >> rank) & 1 == 1 { saved.add(row) }
   }
 
-  expect with_deleted_merges(saved, sample().merges, Selection {}).replace("\n#", "\n")
+  expect with_deleted_merges(saved, four_merges().merges, Selection {}).replace("\n#", "\n")
     == "// top\n" + rows.join("")
 }
 
@@ -120,7 +120,7 @@ test "saving the reopened text gives the same report, and going back again adds 
   typed = (if has_mark { "\u{feff}" } else { "" }) + typed_text(lines)
   saved = if is_ended { typed[..] } else { typed.trim_end() }
   first_report = report_of(saved) else return
-  again = with_deleted_merges(saved, sample().merges, Selection {})
+  again = with_deleted_merges(saved, four_merges().merges, Selection {})
   expect report_of(again) == first_report
-  expect with_deleted_merges(again, sample().merges, Selection {}) == again
+  expect with_deleted_merges(again, four_merges().merges, Selection {}) == again
 }

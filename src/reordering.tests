@@ -1,5 +1,5 @@
 import ./cascade
-import ./samples { list_of }
+import ./test_lists { list_of }
 
 fn misplaced_after(pairs: Str, order: [Size]) -> List<Text> {
   list = list_of(pairs)

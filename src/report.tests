@@ -1,6 +1,6 @@
 import ./review
 import ./merges { MergeList }
-import ./samples { Letter, list_from, list_of, plain_tokens, spelled }
+import ./test_lists { Letter, list_from, list_of, plain_tokens, spelled }
 import ./trial { Sample }
 
 fn report_for(pairs: Str, order: [Size]) -> List<Text> {

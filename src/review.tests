@@ -1,4 +1,4 @@
-import ./samples { list_of }
+import ./test_lists { list_of }
 
 // The model works on texts, and takes out one unbuildable line at a time until none is left.
 data Line { rank: Size, left: Text, right: Text }

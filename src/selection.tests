@@ -1,4 +1,4 @@
-import ./samples { merges_of }
+import ./test_lists { merges_of }
 
 fn matching(pairs: Str, terms: List<Token>) -> List<Text> {
   merges_of(pairs)

@@ -1,5 +1,5 @@
 import ./merges { Merge }
-import ./samples { Letter, list_from, merges_of, plain_tokens, spelled }
+import ./test_lists { Letter, list_from, merges_of, plain_tokens, spelled }
 
 fn tokenizer_for(list: [Merge]) -> Tokenizer {
   Tokenizer(list.map(merge => (merge.left, merge.right)))

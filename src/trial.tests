@@ -1,4 +1,4 @@
-import ./samples { merges_of }
+import ./test_lists { merges_of }
 
 fn uses_of(pairs: Str, text: Str) -> List<Text> {
   var sample = Sample {}

@@ -1,14 +1,16 @@
-import ./samples { list_of }
+import ./test_lists { list_of }
 
-fn sample() -> MergeList { list_of("a b, ab c, c d") }
+fn three_merges() -> MergeList { list_of("a b, ab c, c d") }
 
 fn refusal_of(saved: Str) -> Text {
-  :refused(text, _) = judge(saved, sample(), Selection {}) else panic("the text wasn't refused")
+  :refused(text, _) =
+    judge(saved, three_merges(), Selection {}) else panic("the text wasn't refused")
   text
 }
 
 fn survivors_of(saved: Str) -> List<Text> {
-  :accepted(outcome) = judge(saved, sample(), Selection {}) else panic("the text wasn't accepted")
+  :accepted(outcome) =
+    judge(saved, three_merges(), Selection {}) else panic("the text wasn't accepted")
   outcome.survivors.merges.map(merge => merge.token.utf8_lossy())
 }
 
@@ -42,7 +44,7 @@ test "comments don't pile up when a text is refused again" (noise: Text) {
 }
 
 test "an empty text cancels, but comments alone delete every merge" {
-  expect judge(each("", " \n\n", "\u{feff}"), sample(), Selection {}) is :canceled
+  expect judge(each("", " \n\n", "\u{feff}"), three_merges(), Selection {}) is :canceled
   expect survivors_of("# rank left right fired\n") == []
 }
 
@@ -85,5 +87,5 @@ test "the first line at fault is counted in the text as it was saved" {
     ("{marker} a\n0 a b 100  {marker} b\n {marker} c\noops\n{marker} d", 3),
   )
 
-  expect judge(saved, sample(), Selection {}) is :refused(_, first) and first.line == line
+  expect judge(saved, three_merges(), Selection {}) is :refused(_, first) and first.line == line
 }
