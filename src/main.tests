@@ -58,9 +58,10 @@ fn fake_shell(_name: Str) -> u8 {
   fake_editor() catch e { io.report(1, "editor: {e}") }
 }
 
-fn with_tool(scene: fn()) {
+// Plays the scene on a new machine, where merges.txt holds the list.
+fn with_list(list: Str, scene: fn()) {
   files: [(Str, [u8]); 5] = [
-    ("merges.txt", six),
+    ("merges.txt", list),
     ("pruned", pruned),
     ("misordered", misordered),
     ("empty", ""),
@@ -80,7 +81,7 @@ fn with_tool(scene: fn()) {
 }
 
 test "--print shows the text to edit" with scenarios {
-  with_tool(() => {
+  with_list(six, () => {
     printed = run_command("merges.txt --print")
     expect printed.exit_code == 0
     expect printed.stdout.ends_with("\n     5  ␣                 <p>                      40\n")
@@ -88,7 +89,7 @@ test "--print shows the text to edit" with scenarios {
 }
 
 test "--print changes nothing, even with --out" with scenarios {
-  with_tool(() => {
+  with_list(six, () => {
     expect run_command("EDITOR=type:pruned merges.txt --print -o " + each("new", "temp")).exit_code
       == 0
     expect read_file("merges.txt") == six and read_file("new") is none
@@ -96,7 +97,7 @@ test "--print changes nothing, even with --out" with scenarios {
 }
 
 test "a list that's missing or invalid is refused" with scenarios {
-  with_tool(() => {
+  with_list(six, () => {
     expect run_command("absent")
       == CommandResult { exit_code: 2, stderr: "merge-review: absent: no such file or folder\n" }
     write_file("bad", "a b 2\nb ba 1\n")
@@ -108,7 +109,7 @@ test "a list that's missing or invalid is refused" with scenarios {
 }
 
 test "an edit is cascaded, reported and saved" with scenarios {
-  with_tool(() => {
+  with_list(six, () => {
     ended = run_command("EDITOR=type:pruned merges.txt")
     expect (ended.exit_code, ended.stderr) == (0, "Wrote 3 merges to merges.txt.\n")
     expect ended.stdout.starts_with(
@@ -121,7 +122,7 @@ test "an edit is cascaded, reported and saved" with scenarios {
 
 test "an unedited text writes the same bytes" with scenarios {
   contents = each(six, "", "\u{feff}a\tb  01\r\nab c", "# # 1\n\n")
-  with_tool(() => {
+  with_list(six, () => {
     write_file("in", contents)
     expect run_command("EDITOR=quit in --out new").exit_code == 0
     expect read_file("new") == contents
@@ -129,7 +130,7 @@ test "an unedited text writes the same bytes" with scenarios {
 }
 
 test "--out leaves the input alone, unless it names it" with scenarios {
-  with_tool(() => {
+  with_list(six, () => {
     expect run_command("EDITOR=type:pruned merges.txt -o new").exit_code == 0
     expect read_file("merges.txt") == six and read_file("new") == pruned_list
     expect run_command("EDITOR=type:pruned merges.txt -o merges.txt").exit_code == 0
@@ -138,7 +139,7 @@ test "--out leaves the input alone, unless it names it" with scenarios {
 }
 
 test "a refused text reopens with a comment, and can be mended" with scenarios {
-  with_tool(() => {
+  with_list(six, () => {
     expect run_command("EDITOR=type:misordered,again:type:pruned merges.txt").exit_code == 0
     expect (read_file("reopened") else "").contains(
       "\n2 ␣t he 70  # REFUSED because it's above merge 1, which makes its part he\n"
@@ -158,7 +159,7 @@ table Unfinished | editor: Str                             | exit_code: Int | me
 
 test "an edit that isn't finished writes nothing" with scenarios {
   how = each(Unfinished.all)
-  with_tool(() => {
+  with_list(six, () => {
     ended = run_command("EDITOR={how.editor} merges.txt")
     expect ended.exit_code == how.exit_code and ended.stdout == ""
     expect ended.stderr.starts_with("merge-review: {how.message}")
@@ -167,18 +168,18 @@ test "an edit that isn't finished writes nothing" with scenarios {
 }
 
 test "nothing is written if the report can't be shown" with scenarios {
-  with_tool(() => {
+  with_list(six, () => {
     ended = run_command("EDITOR=type:pruned PAGER=broken-pager merges.txt", has_terminal: true)
     expect ended.exit_code == 1
     expect ended.stderr.starts_with("merge-review: the report couldn't be shown")
     expect read_file("merges.txt") == six
-    expect read_file(draft_named_in(ended.stderr) else "") == as_draft(pruned)
+    expect read_file(named_draft(ended.stderr)) == as_draft(pruned)
   })
 }
 
 test "of two reviews at once, the later one doesn't overwrite the earlier" with scenarios {
   (options, target) = each(("", "merges.txt"), ("-o new", "new"))
-  with_tool(() => {
+  with_list(six, () => {
     slow = start_command("EDITOR=think merges.txt {options}")
     scenarios.wait(1s)
     expect run_command("EDITOR=type:pruned merges.txt {options}").exit_code == 0
@@ -192,7 +193,7 @@ test "another program's change is kept, at any point before the editor closes" w
   options = each("", "-o merges.txt")
   operation = each(1..=40)
   changed = six + "x y 1\n"
-  with_tool(() => {
+  with_list(six, () => {
     (_, was_changed) = sim.pause_at_file_operation(
       operation,
       1m,
@@ -211,14 +212,16 @@ test "another program's change is kept, at any point before the editor closes" w
 }
 
 test "whatever fails, the list is the old one or the new one" with scenarios {
-  with_tool(() => check_all_or_nothing("EDITOR=type:pruned merges.txt -o new", reads: [
+  with_list(six, () => check_all_or_nothing("EDITOR=type:pruned merges.txt -o new", reads: [
     "new --print",
   ]))
 }
 
 test "whatever fails, a list that's replaced in place is the old one or the new one"
     with scenarios {
-  with_tool(() => check_all_or_nothing("EDITOR=drop:60 merges.txt", reads: ["merges.txt --print"]))
+  with_list(six, () => check_all_or_nothing("EDITOR=drop:60 merges.txt", reads: [
+    "merges.txt --print",
+  ]))
 }
 
 fn plain_stamp(list: Str) -> Text { stamp.of(list, [], Selection {}).heading()[0] }
@@ -226,13 +229,18 @@ fn plain_stamp(list: Str) -> Text { stamp.of(list, [], Selection {}).heading()[0
 // The texts that these tests type have no comments, so a draft gets the list's stamp back.
 fn as_draft(text: Str) -> Text { "{text}{plain_stamp(six)}\n" }
 
-fn draft_named_in(message: Str) -> Str? { message.cut_text("--resume ").1?.trim() }
+fn names_a_draft(output: Str) -> Bool { output.contains("--resume ") }
+
+// The path of the draft that a run's last message names.
+fn named_draft(output: Str) -> Text {
+  (output.cut_text("--resume ").1 else panic("no draft was named")).trim()
+}
 
 test "unfinished work is kept, and can be resumed" with scenarios {
   editor = each("type:pruned,fail", "type:misordered,again:type:pruned,again:fail")
-  with_tool(() => {
+  with_list(six, () => {
     ended = run_command("EDITOR={editor} merges.txt")
-    draft = draft_named_in(ended.stderr) else panic("no draft was named")
+    draft = named_draft(ended.stderr)
     expect run_command("EDITOR=quit merges.txt --resume {draft}").exit_code == 0
     expect read_file("merges.txt") == pruned_list
   })
@@ -240,25 +248,24 @@ test "unfinished work is kept, and can be resumed" with scenarios {
 
 test "a refused text is kept with its comments when the user gives up" with scenarios {
   editor = each("type:misordered", "type:misordered,again:fail")
-  with_tool(() => {
+  with_list(six, () => {
     ended = run_command("EDITOR={editor} merges.txt")
-    expect read_file(draft_named_in(ended.stderr) else "")
-      == as_draft(read_file("reopened") else "")
+    expect read_file(named_draft(ended.stderr)) == as_draft(read_file("reopened") else "")
   })
 }
 
 test "the text is kept when the list can't be written" with scenarios {
-  with_tool(() => {
+  with_list(six, () => {
     ended = run_command("EDITOR=type:pruned merges.txt -o absent/new")
     expect ended.exit_code == 1
-    expect read_file(draft_named_in(ended.stderr) else "") == as_draft(pruned)
+    expect read_file(named_draft(ended.stderr)) == as_draft(pruned)
   })
 }
 
 test "no draft is left when there's no work to lose" with scenarios {
   editor = each("fail", "type:empty", "type:blank", "type:pruned")
-  with_tool(() => {
-    expect draft_named_in(run_command("EDITOR={editor} merges.txt").stderr) is none
+  with_list(six, () => {
+    expect not names_a_draft(run_command("EDITOR={editor} merges.txt").stderr)
     expect temp_files() == []
   })
 }
@@ -268,7 +275,7 @@ fn temp_files() -> List<Text> {
 }
 
 test "an edit outlasts a run that's stopped while its report is open" with scenarios {
-  with_tool(() => {
+  with_list(six, () => {
     running = start_command("EDITOR=type:pruned PAGER=slow-pager merges.txt", has_terminal: true)
     scenarios.wait(1s)
     running.signal(each(:hup, :term, :kill))
@@ -283,22 +290,22 @@ test "an edit outlasts a run that's stopped while its report is open" with scena
 test "a disk that's too full for the draft doesn't stop the review, and no draft is named"
     with scenarios {
   room = each(pruned_list.size, 0)
-  with_tool(() => {
+  with_list(six, () => {
     running = start_command("EDITOR=type:pruned,think merges.txt")
     scenarios.wait(1s)
     main_host().edit_disk(disk => { disk.max_file_size = room })
     expect running.wait_for_exit(1m) == if room == 0 { 1 } else { 0 }
     expect read_file("merges.txt") == if room == 0 { six } else { pruned_list }
     expect running.stderr().contains("Your text couldn't be kept") == (room == 0)
-    expect draft_named_in(running.stderr()) is none and temp_files() == []
+    expect not names_a_draft(running.stderr()) and temp_files() == []
   })
 }
 
 test "a draft can be resumed even if the editor saved a comment that isn't UTF-8" with scenarios {
-  with_tool(() => {
+  with_list(six, () => {
     write_file("latin1", concat([pruned, "# caf", [0xe9], "\n"]))
     ended = run_command("EDITOR=type:latin1,fail merges.txt")
-    draft = draft_named_in(ended.stderr) else panic("no draft was named")
+    draft = named_draft(ended.stderr)
     expect run_command("EDITOR=quit merges.txt --resume {draft}").exit_code == 0
     expect read_file("merges.txt") == pruned_list
   })
@@ -306,12 +313,12 @@ test "a draft can be resumed even if the editor saved a comment that isn't UTF-8
 
 test "resuming a draft doesn't delete merges that the list has gained since" with scenarios {
   grown = six + "x y 1\n"
-  with_tool(() => {
+  with_list(six, () => {
     running = start_command("EDITOR=drop:60,think merges.txt")
     scenarios.wait(1s)
     write_file("merges.txt", grown)
     expect running.wait_for_exit(1m) == 1
-    draft = draft_named_in(running.stderr()) else panic("no draft was named")
+    draft = named_draft(running.stderr())
     ended = run_command("EDITOR=quit merges.txt --resume {draft}")
     expect read_file("merges.txt") == grown
     expect ended.exit_code == 2 and ended.stderr.contains("the list has changed since")
@@ -358,7 +365,7 @@ test "any draft is resumed on the list that it came from, and never on another" 
   if source is :printed | :editor_killed and step != "drop:60" { return }
 
   now = each(six, six + "x y 1\n", six.replace("< p 60", "< p 61"), pruned_list, "")
-  with_tool(() => {
+  with_list(six, () => {
     draft = leave_draft(source, step)
     write_file("merges.txt", now)
     ended = run_command("EDITOR=quit merges.txt --resume {draft}")
@@ -388,7 +395,7 @@ fn times_asked(running: HostProcess) -> Int { running.terminal_output().count("[
 
 test "on a terminal, the list is written after a yes and not before" with scenarios {
   (options, target) = each(("", "merges.txt"), ("-o new", "new"))
-  with_tool(() => {
+  with_list(six, () => {
     running = start_on_terminal("EDITOR=type:pruned merges.txt {options}")
     expect running.terminal_output() == asked_about_pruned.replace("merges.txt", target)
     expect (read_file("paged") else "").starts_with("6 merges: 1 deleted")
@@ -401,7 +408,7 @@ test "on a terminal, the list is written after a yes and not before" with scenar
 
 test "any other line asks again" with scenarios {
   line = each("", " ", "ye", "y ", "yes no", "yy", "edit again", "é", "y".repeat(3000))
-  with_tool(() => {
+  with_list(six, () => {
     running = start_on_terminal("EDITOR=type:pruned merges.txt")
     answer(running, line)
     expect running.terminal_output() == asked_about_pruned.repeat(2)
@@ -414,17 +421,17 @@ test "any other line asks again" with scenarios {
 test "no, or the end of the input, writes nothing and names the draft" with scenarios {
   line: Str? = each("n", "N", "no", "No", none)
   command = each("EDITOR=type:pruned merges.txt", "EDITOR=quit merges.txt --resume pruned -o new")
-  with_tool(() => {
+  with_list(six, () => {
     running = start_on_terminal(command)
     if line is some(typed) { answer(running, typed) } else { running.close_input() }
     expect running.wait_for_exit(1s) == 1
     expect read_file("merges.txt") == six and read_file("new") is none
-    expect read_file(draft_named_in(running.terminal_output()) else "") == as_draft(pruned)
+    expect read_file(named_draft(running.terminal_output())) == as_draft(pruned)
   })
 }
 
 test "a run that's stopped at the question writes nothing, and its draft stays" with scenarios {
-  with_tool(() => {
+  with_list(six, () => {
     running = start_on_terminal("EDITOR=type:pruned merges.txt")
     running.signal(each(:int, :hup, :term, :kill))
     scenarios.wait(1m)
@@ -436,7 +443,7 @@ test "a run that's stopped at the question writes nothing, and its draft stays" 
 
 test "a review that's saved while another waits for its answer isn't overwritten" with scenarios {
   (options, target) = each(("", "merges.txt"), ("-o new", "new"))
-  with_tool(() => {
+  with_list(six, () => {
     slow = start_on_terminal("EDITOR=drop:40 merges.txt {options}")
     quick = start_on_terminal("EDITOR=type:pruned merges.txt {options}")
     answer(quick, "y")
@@ -449,7 +456,7 @@ test "a review that's saved while another waits for its answer isn't overwritten
 
 test "there's no question with --yes, or if every merge stays in its old order" with scenarios {
   (command, expected) = each(("EDITOR=type:pruned --yes", pruned_list), ("EDITOR=quit", six))
-  with_tool(() => {
+  with_list(six, () => {
     running = start_on_terminal("{command} merges.txt -o new")
     expect running.exit_code() == 0 and times_asked(running) == 0
     expect read_file("new") == expected and read_file("paged") is not none
@@ -457,7 +464,7 @@ test "there's no question with --yes, or if every merge stays in its old order" 
 }
 
 test "the question needs standard input to be a terminal, but not standard output" with scenarios {
-  with_tool(() => {
+  with_list(six, () => {
     command = "EDITOR=type:pruned PAGER=saving-pager merges.txt"
     piped_in = start_command("{command} -o new", piped_input: "n\n", has_terminal: true)
     expect piped_in.wait_for_exit(1s) == 0 and read_file("new") == pruned_list
@@ -471,7 +478,7 @@ test "the question needs standard input to be a terminal, but not standard outpu
 
 test "a reordering alone is asked about, and so is an empty list" with scenarios {
   (text, count) = each((pruned.replace("4 <p", "3 < p 60\n4 <p"), 6), ("# nothing\n", 0))
-  with_tool(() => {
+  with_list(six, () => {
     write_file("typed", text)
     running = start_on_terminal("EDITOR=type:typed merges.txt")
     expect running.terminal_output().starts_with("Write {count} merges to merges.txt? ")
@@ -479,7 +486,7 @@ test "a reordering alone is asked about, and so is an empty list" with scenarios
 }
 
 test "--yes overrides no refusal, and does nothing with --print" with scenarios {
-  with_tool(() => {
+  with_list(six, () => {
     expect run_command("merges.txt --yes --print") == run_command("merges.txt --print")
     expect start_on_terminal("EDITOR=type:misordered merges.txt --yes").exit_code() == 1
     expect read_file("merges.txt") == six
@@ -496,7 +503,7 @@ test "--yes overrides no refusal, and does nothing with --print" with scenarios 
 }
 
 test "going back and saving the text as it came gives the same report and question" with scenarios {
-  with_tool(() => {
+  with_list(six, () => {
     running = start_on_terminal("EDITOR=copy:opened merges.txt --resume pruned")
     first_report = read_file("paged") else panic("there was no report")
     for round in 2..=3 {
@@ -541,9 +548,9 @@ fn commenting(ranks: [Int]) -> Text {
   text
 }
 
-// Deletes ranks 1 and 3, and waits at the question. The editor always saves the file "next".
+// Deletes ranks 1 and 3 of `five`, and waits at the question. The editor always saves the file
+// "next".
 fn start_going_back() -> HostProcess {
-  write_file("merges.txt", five)
   write_file(
     "next",
     commenting([1, 3]).lines().filter(line => not line.starts_with("#  ")).join("\n"),
@@ -557,7 +564,7 @@ fn go_back(running: HostProcess, saved: Str) {
 }
 
 test "taking out a # restores the merge, and what was lost only through it" with scenarios {
-  with_tool(() => {
+  with_list(five, () => {
     running = start_going_back()
     expect read_file("opened") == five_printed
     expect running.terminal_output().starts_with("Write 1 merge to merges.txt? ")
@@ -575,7 +582,7 @@ test "taking out a # restores the merge, and what was lost only through it" with
 }
 
 test "restoring every merge needs no second question" with scenarios {
-  with_tool(() => {
+  with_list(five, () => {
     running = start_going_back()
     go_back(running, five_printed)
     expect running.exit_code() == 0 and times_asked(running) == 1
@@ -584,19 +591,19 @@ test "restoring every merge needs no second question" with scenarios {
 }
 
 test "a no after going back keeps the latest text" with scenarios {
-  with_tool(() => {
+  with_list(five, () => {
     running = start_going_back()
     go_back(running, commenting([3]))
     answer(running, "n")
     expect running.exit_code() == 1 and read_file("merges.txt") == five
-    expect read_file(draft_named_in(running.terminal_output()) else "") == commenting([3])
+    expect read_file(named_draft(running.terminal_output())) == commenting([3])
   })
 }
 
 test "a text that's refused or emptied after going back doesn't fall back on the earlier one"
     with scenarios {
   (saved, message) = each((misordered, "the text is still refused"), ("", "the text is empty"))
-  with_tool(() => {
+  with_list(five, () => {
     running = start_going_back()
     go_back(running, saved)
     expect running.exit_code() == 1 and running.terminal_output().contains(message)
@@ -605,12 +612,12 @@ test "a text that's refused or emptied after going back doesn't fall back on the
 }
 
 test "if the editor fails after going back, the draft has the reopened text" with scenarios {
-  with_tool(() => {
+  with_list(five, () => {
     running = start_going_back()
     scenarios.remove_file("next")
     answer(running, "e")
     expect running.exit_code() == 1 and read_file("merges.txt") == five
-    expect read_file(draft_named_in(running.terminal_output()) else "") == commenting([1, 3])
+    expect read_file(named_draft(running.terminal_output())) == commenting([1, 3])
   })
 }
 
@@ -624,8 +631,7 @@ test "--print shows a draft as it is, with or without a checksum" with scenarios
       + "     0  ␣                 t                        90\n",
   )
 
-  with_tool(() => {
-    write_file("merges.txt", five)
+  with_list(five, () => {
     write_file("draft", draft)
     expect run_command("merges.txt --resume draft --print") == CommandResult { stdout: draft }
     expect run_command("merges.txt --yes --print") == CommandResult { stdout: five_printed }
@@ -655,8 +661,7 @@ test "a list with only some counts, or with tokens that look alike, is shown as 
   )
 
   top = five_printed.replace("f3087c9535c5d32f", checksum).lines()[..8].join("\n")
-  with_tool(() => {
-    write_file("merges.txt", contents)
+  with_list(contents, () => {
     expect run_command("merges.txt --print")
       == CommandResult { stdout: "{top}\n{rows.join("\n")}\n" }
   })
@@ -672,8 +677,7 @@ fn asked_to_replace(count: Int) -> Text {
 
 test "a pruned list isn't replaced by the unedited one until the user says yes" with scenarios {
   (line, exit_code, expected) = each(("y", 0, five), ("n", 1, three))
-  with_tool(() => {
-    write_file("merges.txt", five)
+  with_list(five, () => {
     answer(start_on_terminal("EDITOR=drop:60 merges.txt --out pruned.txt"), "y")
     running = start_on_terminal("EDITOR=quit merges.txt --out pruned.txt")
     expect read_file("pruned.txt") == three
@@ -681,7 +685,7 @@ test "a pruned list isn't replaced by the unedited one until the user says yes" 
     expect running.terminal_output() == asked_to_replace(5).repeat(2)
     answer(running, line)
     expect running.exit_code() == exit_code and read_file("pruned.txt") == expected
-    expect (draft_named_in(running.terminal_output()) is none) == (line == "y")
+    expect names_a_draft(running.terminal_output()) == (line == "n")
   })
 }
 
@@ -689,8 +693,7 @@ test "the question says that --out exists exactly when it holds something else" 
   held: Str? = each(none, five, three, "", five.replace("\n", "\r\n"))
   (editor, count, written) = each(("quit", 5, five), ("drop:60", 3, three))
   is_other = held is not none and held != five
-  with_tool(() => {
-    write_file("merges.txt", five)
+  with_list(five, () => {
     if held is some(text) { write_file("pruned.txt", text) }
     running = start_on_terminal("EDITOR={editor} merges.txt --out pruned.txt")
     if is_other or count == 3 {
@@ -711,7 +714,7 @@ test "the question says that --out exists exactly when it holds something else" 
 
 test "with --yes, or no terminal, an existing --out is replaced unasked" with scenarios {
   (options, has_terminal) = each(("--yes", true), ("", false))
-  with_tool(() => {
+  with_list(six, () => {
     write_file("pruned.txt", three)
     command = "EDITOR=quit PAGER=saving-pager merges.txt --out pruned.txt {options}"
     expect run_command(command, has_terminal: has_terminal).exit_code == 0
@@ -725,10 +728,10 @@ const refusal_top = "# REFUSED because of line 2. Mend the text, or quit to give
 
 test "a text that cancels isn't offered as a draft" with scenarios {
   editor = each("type:empty,fail", "type:misordered,again:type:top")
-  with_tool(() => {
+  with_list(six, () => {
     write_file("top", refusal_top)
     ended = run_command("EDITOR={editor} merges.txt")
-    expect ended.exit_code == 1 and draft_named_in(ended.stderr) is none and temp_files() == []
+    expect ended.exit_code == 1 and not names_a_draft(ended.stderr) and temp_files() == []
 
     resumed = run_command("merges.txt --resume top --report")
     expect (resumed.exit_code, resumed.stdout) == (1, "")
@@ -736,14 +739,13 @@ test "a text that cancels isn't offered as a draft" with scenarios {
 }
 
 test "if the editor empties the text and fails after `e`, the draft has the edit" with scenarios {
-  with_tool(() => {
-    write_file("merges.txt", five)
+  with_list(five, () => {
     write_file("next", commenting([3]))
     running = start_on_terminal("EDITOR=type:next,fail-if:failing merges.txt")
     write_file("failing", "")
     go_back(running, "")
     expect running.exit_code() == 1 and read_file("merges.txt") == five
-    expect read_file(draft_named_in(running.terminal_output()) else "") == commenting([3])
+    expect read_file(named_draft(running.terminal_output())) == commenting([3])
   })
 }
 
@@ -777,8 +779,7 @@ test "a canceled run only leaves a draft if the editor failed, and it's of an ed
   mark = if has_byte_order_mark { "\u{feff}" } else { "" }
   canceling = mark + scraps.map(scrap => scrap.text).join("")
   only = if has_only { "--only '<'" } else { "" }
-  with_tool(() => {
-    write_file("merges.txt", five)
+  with_list(five, () => {
     printed = run_command("merges.txt --print {only}").stdout
     edited = printed.replace("\n     3", "\n#     3")
     write_file("edited", edited)
@@ -803,11 +804,12 @@ test "a canceled run only leaves a draft if the editor failed, and it's of an ed
     }
 
     expect running.exit_code() == 1 and read_file("merges.txt") == five
-    named = draft_named_in(running.terminal_output())
-    expect (named is not none) == (editor_fails and earlier.has_saved_edit)
-    expect temp_files().size == if named is none { 0 } else { 1 }
-    if named is some(draft) {
-      expect read_file(draft) == if earlier is :refused { read_file("reopened") } else { edited }
+    is_named = names_a_draft(running.terminal_output())
+    expect is_named == (editor_fails and earlier.has_saved_edit)
+    expect temp_files().size == if is_named { 1 } else { 0 }
+    if is_named {
+      expect read_file(named_draft(running.terminal_output()))
+        == if earlier is :refused { read_file("reopened") } else { edited }
     }
   })
 }
@@ -826,16 +828,16 @@ fn with_uses(text: Str) -> Text {
     .replace(" 50\n", " 50  # unused\n")
 }
 
-fn with_five_and_sample(scene: fn()) {
-  with_tool(() => {
-    write_file("merges.txt", five)
-    write_file("a.txt", saw_the_tag)
+// The same as `with_list`, with the sample in a.txt.
+fn with_sample(list: Str, sample: Str, scene: fn()) {
+  with_list(list, () => {
+    write_file("a.txt", sample)
     scene()
   })
 }
 
 test "with a sample, each merge's line says how it's used" with scenarios {
-  with_five_and_sample(() => {
+  with_sample(five, saw_the_tag, () => {
     expect run_command("merges.txt --sample a.txt --print")
       == CommandResult { stdout: with_uses(five_printed) }
     expect run_command("EDITOR=copy:opened merges.txt --sample a.txt -o new").exit_code == 0
@@ -844,7 +846,7 @@ test "with a sample, each merge's line says how it's used" with scenarios {
 }
 
 test "each file of the sample is split into words by itself" with scenarios {
-  with_tool(() => {
+  with_list(six, () => {
     write_file("in", "' s\n' S\nĠ Ġ\nĊ Ċ\nĠ a\na 1\nÃ ©\nf Ã©\nÂ ²\n1 Â²\nx y\n- -\n-- -\n")
     write_file("a.txt", "it's IT'S   a1 café\n\n\na 1² ----- x")
     write_file("b.txt", "y\n\n")
@@ -869,7 +871,7 @@ test "each file of the sample is split into words by itself" with scenarios {
 }
 
 test "a comment's word is cut to 40 characters" with scenarios {
-  with_tool(() => {
+  with_list(six, () => {
     write_file("in", "= = 9\nÃ © 8\n- - 7\n")
     write_file("a.txt", "{"=".repeat(41)}\n{"é".repeat(40)}\nx {"-".repeat(60)}\n")
     printed = run_command("in --sample a.txt --print")
@@ -883,7 +885,7 @@ test "a comment's word is cut to 40 characters" with scenarios {
 }
 
 test "a line that's joined onto a comment counts as deleted" with scenarios {
-  with_five_and_sample(() => {
+  with_sample(five, saw_the_tag, () => {
     write_file("joined", with_uses(five_printed).replace("unused\n     4", "unused 4"))
     expect run_command("EDITOR=type:joined merges.txt --sample a.txt").exit_code == 0
     expect read_file("merges.txt") == five.replace("<p > 50\n", "")
@@ -891,7 +893,7 @@ test "a line that's joined onto a comment counts as deleted" with scenarios {
 }
 
 test "an empty sample uses no merge, and a file that's named twice counts twice" with scenarios {
-  with_five_and_sample(() => {
+  with_sample(five, saw_the_tag, () => {
     expect run_command("merges.txt --sample empty --print").stdout.count("  # unused\n") == 5
     write_file("many", "he,".repeat(600))
     expect run_command("merges.txt --sample many --sample many --print").stdout
@@ -902,7 +904,7 @@ test "an empty sample uses no merge, and a file that's named twice counts twice"
 test "a sample that can't be read is refused before the editor opens" with scenarios {
   name = each("gone.txt", "temp")
   options = each("--print", "", "--resume pruned")
-  with_five_and_sample(() => {
+  with_sample(five, saw_the_tag, () => {
     ended = run_command("EDITOR=close merges.txt --sample a.txt --sample {name} {options}")
     expect (ended.exit_code, ended.stdout) == (2, "") and ended.stderr.contains(name)
     expect read_file("closed") is none
@@ -911,7 +913,7 @@ test "a sample that can't be read is refused before the editor opens" with scena
 
 test "a draft opens as it was saved, and `e` brings a line back with its comment" with scenarios {
   draft = five_printed.replace("     1  h                 e                        80\n", "")
-  with_five_and_sample(() => {
+  with_sample(five, saw_the_tag, () => {
     write_file("draft", draft)
     running = start_on_terminal("EDITOR=copy:opened merges.txt --resume draft --sample a.txt")
     expect read_file("opened") == draft
@@ -925,7 +927,7 @@ test "a draft opens as it was saved, and `e` brings a line back with its comment
 test "the same edit writes the same bytes with a sample or without" with scenarios {
   deleted = each(0..32)
   text = commenting([0, 1, 2, 3, 4].filter(rank => (deleted >> rank) & 1 == 1))
-  with_five_and_sample(() => {
+  with_sample(five, saw_the_tag, () => {
     write_file("plain", text)
     write_file("informed", with_uses(text))
     expect run_command("EDITOR=type:plain merges.txt -o without").exit_code == 0
@@ -938,7 +940,7 @@ fn totals_in(report: Str?) -> Text { (report else panic("there was no report")).
 
 test "each report counts the sample's tokens afresh, and its after is the new list's before"
     with scenarios {
-  with_five_and_sample(() => {
+  with_sample(five, saw_the_tag, () => {
     write_file("next", commenting([1, 3]))
     running = start_on_terminal("EDITOR=type:next merges.txt --sample a.txt")
     expect totals_in(read_file("paged")) == "Tokens in the sample: 21 before, 28 after (+33.3%)."
@@ -954,13 +956,9 @@ test "each report counts the sample's tokens afresh, and its after is the new li
 
 // ## Trying a draft
 
-fn report_for(list: Str, draft: Str, text: Str) -> Text {
-  write_file("merges.txt", list)
-  write_file("draft.txt", "{plain_stamp(list)}\n{draft}")
-  write_file("a.txt", text)
-  ended = run_command("merges.txt --resume draft.txt --sample a.txt --report")
-  expect (ended.exit_code, ended.stderr) == (0, "")
-  ended.stdout
+fn report_on(draft: Str, options: Str = "") -> CommandResult {
+  write_file("draft.txt", draft)
+  run_command("merges.txt --resume draft.txt --report {options}")
 }
 
 test "--report shows what a deletion does to the sample" with scenarios {
@@ -992,7 +990,10 @@ test "--report shows what a deletion does to the sample" with scenarios {
 
     """
 
-  with_tool(() => { expect report_for(five, draft, saw_the_tag) == expected })
+  with_sample(five, saw_the_tag, () => {
+    expect report_on("{plain_stamp(five)}\n{draft}", "--sample a.txt")
+      == CommandResult { stdout: expected }
+  })
 }
 
 test "--report shows what a reordering does to the sample" with scenarios {
@@ -1017,9 +1018,10 @@ test "--report shows what a reordering does to the sample" with scenarios {
 
     """
 
-  with_tool(() => {
-    expect report_for("i n 90\nin g 70\nn g 30\nĠ s 20\n", draft, "in a song we sing and sing\n")
-      == expected
+  list = "i n 90\nin g 70\nn g 30\nĠ s 20\n"
+  with_sample(list, "in a song we sing and sing\n", () => {
+    expect report_on("{plain_stamp(list)}\n{draft}", "--sample a.txt")
+      == CommandResult { stdout: expected }
   })
 }
 
@@ -1048,12 +1050,10 @@ test "--report shows a reordering that saves tokens" with scenarios {
 
     """
 
-  with_tool(() => {
-    expect report_for(
-      "b c 9\na b 8\nc d 7\nab cd 6\na bc 5\nab c 4\n",
-      draft,
-      "abcd abc abcd bcd\n",
-    ) == expected
+  list = "b c 9\na b 8\nc d 7\nab cd 6\na bc 5\nab c 4\n"
+  with_sample(list, "abcd abc abcd bcd\n", () => {
+    expect report_on("{plain_stamp(list)}\n{draft}", "--sample a.txt")
+      == CommandResult { stdout: expected }
   })
 }
 
@@ -1092,13 +1092,17 @@ test "--report shows only the 20 words that gain or lose most" with scenarios {
 
     """
 
-  with_tool(() => { expect report_for("a b 9\n", "", text) == expected })
+  list = "a b 9\n"
+  with_sample(list, text, () => {
+    expect report_on("{plain_stamp(list)}\n", "--sample a.txt")
+      == CommandResult { stdout: expected }
+  })
 }
 
 test "--report prints what saving the text would page, and does nothing else" with scenarios {
   options = each("", "--resume pruned") + each("", " --sample misordered")
   target = each("", "-o new", "-o temp")
-  with_tool(() => {
+  with_list(six, () => {
     running = start_command(
       "EDITOR=close PAGER=saving-pager merges.txt --report {options} {target}",
       has_terminal: true,
@@ -1127,9 +1131,8 @@ test "--report names a refused draft's first line at fault, and fails on a blank
     (" \n\n", "draft.txt is empty"),
   )
 
-  with_five_and_sample(() => {
-    write_file("draft.txt", draft)
-    ended = run_command("merges.txt --resume draft.txt --report")
+  with_list(five, () => {
+    ended = report_on(draft)
     expect (ended.exit_code, ended.stdout) == (1, "")
     expect ended.stderr.starts_with("merge-review: {message}") and temp_files() == []
   })
@@ -1137,7 +1140,7 @@ test "--report names a refused draft's first line at fault, and fails on a blank
 
 test "--report can't be used with --print, or on another list's draft" with scenarios {
   options = each("--print", "--resume stale")
-  with_five_and_sample(() => {
+  with_list(five, () => {
     write_file("stale", as_draft(pruned))
     ended = run_command("merges.txt --report {options}")
     expect (ended.exit_code, ended.stdout) == (2, "")
@@ -1176,16 +1179,9 @@ fn eight_in_order(ranks: [Int]) -> Text {
   "#version: 0.2\n" + ranks.map(rank => "{eight.lines()[rank + 1]}\n").join("")
 }
 
-fn with_eight(scene: fn()) {
-  with_tool(() => {
-    write_file("merges.txt", eight)
-    scene()
-  })
-}
-
 test "--only shows the merges that match, and saving those unedited changes nothing"
     with scenarios {
-  with_eight(() => {
+  with_list(eight, () => {
     expect run_command("merges.txt --only '<' --print")
       == CommandResult { stdout: tags_text([1, 4, 5, 7]) }
     expect start_on_terminal("EDITOR=copy:opened merges.txt --only '<' -o new").exit_code() == 0
@@ -1194,8 +1190,7 @@ test "--only shows the merges that match, and saving those unedited changes noth
 }
 
 test "--only may be repeated, and its lines have the sample's comments" with scenarios {
-  with_eight(() => {
-    write_file("a.txt", saw_the_tag)
+  with_sample(eight, saw_the_tag, () => {
     expect run_command("merges.txt --only '>' --only ' th' --sample a.txt --print")
       == CommandResult {
         stdout: comments_for("06d68a26e8f82399", "> or ␣th", 2)
@@ -1205,7 +1200,7 @@ test "--only may be repeated, and its lines have the sample's comments" with sce
 }
 
 test "--only takes a text that looks like an option" with scenarios {
-  with_tool(() => {
+  with_list(six, () => {
     write_file("in", "a b\n- -\n")
     lines = run_command("in --only -- --only -o --print").stdout.lines().map(line => "{line}")
     expect lines[1] == "# Only merges with -- or -o are shown."
@@ -1221,7 +1216,7 @@ test "an empty --only, or one that matches nothing, can't start" with scenarios 
   )
 
   options = each("--print", "--report", "", "--resume empty")
-  with_eight(() => {
+  with_list(eight, () => {
     ended = run_command("EDITOR=close merges.txt {only} {options}")
     expect (ended.exit_code, ended.stdout) == (2, "") and ended.stderr.contains(message)
     expect read_file("closed") is none
@@ -1237,7 +1232,7 @@ test "with --only, the other merges stay where they are, and the question counts
     ([1][1..], [0, 2, 3, 6][..]),
   )
 
-  with_eight(() => {
+  with_list(eight, () => {
     write_file("typed", tags_text(left))
     running = start_on_terminal("EDITOR=type:typed merges.txt --only '<'")
     expect running.terminal_output().starts_with("Write {written.size} merges to merges.txt? ")
@@ -1249,7 +1244,7 @@ test "with --only, the other merges stay where they are, and the question counts
 test "deleting the same lines writes the same bytes with --only or without" with scenarios {
   picks = each(0..16)
   deleted = [1, 4, 5, 7].filter(rank => (picks >> ([1, 4, 5, 7].find(rank) else 0)) & 1 == 1)
-  with_eight(() => {
+  with_list(eight, () => {
     write_file("some", tags_text([1, 4, 5, 7].filter(rank => not deleted.has(rank))))
     write_file("all", rows_of([0, 1, 2, 3, 4, 5, 6, 7].filter(rank => not deleted.has(rank))))
     with_only = run_command("EDITOR=type:some merges.txt --only '<' -o with")
@@ -1265,7 +1260,7 @@ test "with --only, a line is refused if it's above a hidden part, or isn't shown
     ([1, 2, 3][..], "{eight_rows[2]}  # REFUSED because --only doesn't show merge 2"),
   )
 
-  with_eight(() => {
+  with_list(eight, () => {
     write_file("typed", rows_of(typed))
     expect run_command("EDITOR=type:typed merges.txt --only p --only the").exit_code == 1
     reopened = read_file("reopened") else panic("the text wasn't refused")
@@ -1281,7 +1276,7 @@ test "with --only, `e` brings back just the lines that were deleted" with scenar
     ([1][1..], [1, 4, 5, 7].map(rank => "#{eight_rows[rank]}\n").join("")),
   )
 
-  with_eight(() => {
+  with_list(eight, () => {
     write_file("draft", tags_text(left))
     running = start_on_terminal("EDITOR=copy:opened merges.txt --only '<' --resume draft")
     first_report = read_file("paged") else panic("there was no report")
@@ -1305,20 +1300,11 @@ test "with --only, the report counts the whole list" with scenarios {
 
     """
 
-  with_eight(() => {
-    write_file("draft.txt", tags_text([4, 5, 7]))
-    expect run_command("merges.txt --only '<' --resume draft.txt --report")
-      == CommandResult { stdout: expected }
+  with_list(eight, () => {
+    expect report_on(tags_text([4, 5, 7]), "--only '<'") == CommandResult { stdout: expected }
     expect run_command("merges.txt --only '<' --report").stdout
       == "8 merges: 0 deleted, 0 removed by the cascade, 8 kept in the same order.\n"
   })
-}
-
-fn report_for_only_a(list: Str, draft: Str, text: Str) -> CommandResult {
-  write_file("merges.txt", list)
-  write_file("draft.txt", draft)
-  write_file("a.txt", text)
-  run_command("merges.txt --only a --resume draft.txt --sample a.txt --report")
 }
 
 test "with --only, the sample is tried on the whole list in its new order" with scenarios {
@@ -1339,9 +1325,8 @@ test "with --only, the sample is tried on the whole list in its new order" with 
 
     """
 
-  with_tool(() => {
-    expect report_for_only_a("a b 9\nb c 8\nc a 7\n", draft, "abc bca\n")
-      == CommandResult { stdout: expected }
+  with_sample("a b 9\nb c 8\nc a 7\n", "abc bca\n", () => {
+    expect report_on(draft, "--only a --sample a.txt") == CommandResult { stdout: expected }
   })
 }
 
@@ -1366,9 +1351,8 @@ test "with --only, a deleted line's place isn't shared out" with scenarios {
 
     """
 
-  with_tool(() => {
-    expect report_for_only_a("a x 9\nb c 8\na b 7\nc a 6\n", draft, "abc bca cab\n")
-      == CommandResult { stdout: expected }
+  with_sample("a x 9\nb c 8\na b 7\nc a 6\n", "abc bca cab\n", () => {
+    expect report_on(draft, "--only a --sample a.txt") == CommandResult { stdout: expected }
   })
 }
 
@@ -1389,7 +1373,7 @@ test "a draft is resumed with the --only that it was made with, and with no othe
     ("--only '<' --only / --only n", false),
   )
 
-  with_eight(() => {
+  with_list(eight, () => {
     write_file("typed", rows_of([1, 5, 7]))
     draft = leave_draft(source, step, "--only '<' --only /")
     ended = run_command("EDITOR=quit merges.txt --resume {draft} {only}")
@@ -1403,7 +1387,7 @@ test "a draft is resumed with the --only that it was made with, and with no othe
 test "a draft of the whole list isn't resumed with --only, which would drop some of its edits"
     with scenarios {
   options = each("", "--print", "--report")
-  with_eight(() => {
+  with_list(eight, () => {
     write_file("draft", "{plain_stamp(eight)}\n" + rows_of([0, 1, 2, 3, 4, 5, 7]))
     ended = run_command("EDITOR=close merges.txt --only '<' --resume draft {options}")
     expect (ended.exit_code, ended.stdout) == (2, "") and ended.stderr.contains("without --only")
@@ -1412,7 +1396,7 @@ test "a draft of the whole list isn't resumed with --only, which would drop some
 }
 
 test "a text that doesn't say what it shows is taken to be for this run's --only" with scenarios {
-  with_eight(() => {
+  with_list(eight, () => {
     write_file("draft", "# Only merges with tags are junk.\n#" + rows_of([0, 1, 4, 7]))
     expect run_command("EDITOR=quit merges.txt --only '<' --resume draft").exit_code == 0
     expect read_file("merges.txt") == eight_in_order([0, 1, 2, 3, 4, 6, 7])
@@ -1420,10 +1404,10 @@ test "a text that doesn't say what it shows is taken to be for this run's --only
 }
 
 test "a draft that was refused for a hidden merge's line can be resumed and mended" with scenarios {
-  with_eight(() => {
+  with_list(eight, () => {
     write_file("typed", rows_of([0, 1, 4, 7]))
     ended = run_command("EDITOR=type:typed merges.txt --only '<'")
-    draft = draft_named_in(ended.stderr) else panic("no draft was named")
+    draft = named_draft(ended.stderr)
     write_file("typed", rows_of([1, 4, 7]))
     expect run_command("EDITOR=again:type:typed merges.txt --only '<' --resume {draft}").exit_code
       == 0
@@ -1447,23 +1431,20 @@ test "a draft that lost its line about --only still needs an --only that matches
 
     """
 
-  with_tool(() => {
-    write_file("merges.txt", five)
+  with_list(five, () => {
     printed = run_command("merges.txt --only '<' --only '>' --print").stdout
-    write_file("draft.txt", grep_out(printed, ">"))
-    ended = run_command("merges.txt --resume draft.txt --report" + each("", " --only '<' --only h"))
+    draft = grep_out(printed, ">")
+    ended = report_on(draft, each("", "--only '<' --only h"))
     expect (ended.exit_code, ended.stdout) == (2, "") and ended.stderr.contains("--only")
-    expect run_command("merges.txt --only '<' --only '>' --resume draft.txt --report")
-      == CommandResult { stdout: expected }
+    expect report_on(draft, "--only '<' --only '>'") == CommandResult { stdout: expected }
   })
 }
 
 test "a draft of the whole list isn't resumed with --only, even if it only has merges that match"
     with scenarios {
-  with_tool(() => {
-    write_file("merges.txt", five)
-    write_file("draft.txt", grep_out(grep_out(grep_out(five_printed, " 90"), " 80"), " 70"))
-    ended = run_command("merges.txt --only '<' --resume draft.txt --report")
+  with_list(five, () => {
+    draft = grep_out(grep_out(grep_out(five_printed, " 90"), " 80"), " 70")
+    ended = report_on(draft, "--only '<'")
     expect (ended.exit_code, ended.stdout) == (2, "") and ended.stderr.contains("--only")
   })
 }
@@ -1484,7 +1465,7 @@ test "a text that has kept its first line only opens with a search that shows as
   resumed_with: Search,
   is_deleted: [Bool; 16],
 ) with scenarios {
-  with_eight(() => {
+  with_list(eight, () => {
     printed = run_command("merges.txt --print {made_with.options}").stdout
     var draft = ""
     for at, line in printed.lines() {
@@ -1504,8 +1485,7 @@ test "a text that has kept its first line only opens with a search that shows as
 }
 
 test "with --only, the first line gives the number of merges that match" with scenarios {
-  with_tool(() => {
-    write_file("merges.txt", five)
+  with_list(five, () => {
     expect run_command("merges.txt --only '>' --print") == CommandResult {
       stdout: comments_for("f3087c9535c5d32f", ">", 1) + five_printed.lines()[12] + "\n",
     }
@@ -1519,7 +1499,7 @@ test "a text that only has its first line left is still checked for its list and
     ("06d68a26e8f82399", 1, "has merges that don't match --only"),
   )
 
-  with_eight(() => {
+  with_list(eight, () => {
     write_file("draft", comments_for(checksum, "<", 2).lines()[0] + "\n" + rows_of([rank]))
     ended = run_command("merges.txt --only / --resume draft --report")
     expect (ended.exit_code, ended.stdout) == (2, "") and ended.stderr.contains(message)
@@ -1528,12 +1508,12 @@ test "a text that only has its first line left is still checked for its list and
 
 test "an older draft opens with its own --only, and its new draft has the count" with scenarios {
   older = comments_for("06d68a26e8f82399", "<") + rows_of([4, 5, 7])
-  with_eight(() => {
+  with_list(eight, () => {
     write_file("draft", older)
     expect run_command("merges.txt --resume draft --report" + each("", " --only /")).exit_code == 2
     running = start_on_terminal("EDITOR=quit merges.txt --only '<' --resume draft")
     answer(running, "n")
-    draft = draft_named_in(running.terminal_output()) else panic("no draft was named")
+    draft = named_draft(running.terminal_output())
     expect run_command("merges.txt --only '<' --resume {draft} --print").stdout
       == "{older}{tags_text([]).lines()[0]}\n"
   })
@@ -1542,13 +1522,12 @@ test "an older draft opens with its own --only, and its new draft has the count"
 // ## Drafts whose comments were changed
 
 test "a draft whose line about --only was changed opens with the run's own --only" with scenarios {
-  with_tool(() => {
-    write_file("merges.txt", five)
+  with_list(five, () => {
     printed = run_command("merges.txt --only '<' --print").stdout
     write_file("typed", grep_out(printed, " 60").replace("with < are", "with < or h are"))
     running = start_on_terminal("EDITOR=type:typed merges.txt --only '<'")
     answer(running, "n")
-    draft = draft_named_in(running.terminal_output()) else panic("no draft was named")
+    draft = named_draft(running.terminal_output())
     resumed = run_command("merges.txt --only '<' --resume {draft} --report")
     expect (resumed.exit_code, resumed.stderr) == (0, "")
     expect resumed.stdout.starts_with("5 merges: 1 deleted, 1 removed by the cascade, 3 kept")
@@ -1593,7 +1572,7 @@ test "a draft that a run names opens with its --only and no other, whatever its 
   remarks: Remarks,
   ending: Ending,
 ) with scenarios {
-  with_eight(() => {
+  with_list(eight, () => {
     printed = printed_for(search)
     var lines = copy printed[..printed.size - 1]  // This deletes the last merge.
     write_file("plain", lines.join("\n"))
@@ -1611,7 +1590,7 @@ test "a draft that a run names opens with its --only and no other, whatever its 
     write_file("typed", typed)
     running = start_on_terminal("{ending.settings} merges.txt {search.options}")
     if ending is :declined { answer(running, "n") }
-    draft = draft_named_in(running.terminal_output()) else panic("no draft was named")
+    draft = named_draft(running.terminal_output())
 
     opened = run_command("merges.txt {search.options} --resume {draft} --print")
     expect (opened.exit_code, opened.stderr) == (0, "")
@@ -1630,7 +1609,7 @@ test "if a failing editor's file can't be stamped, it's only offered if it needs
     with scenarios {
   named = each("<", "h")
   typed = tags_text([4, 5, 7]).replace("with < are", "with {named} are")
-  with_eight(() => {
+  with_list(eight, () => {
     write_file("typed", typed)
     running = start_command("EDITOR=type:typed,think,fail merges.txt --only '<'")
     scenarios.wait(1s)
@@ -1638,17 +1617,11 @@ test "if a failing editor's file can't be stamped, it's only offered if it needs
     expect running.wait_for_exit(1m) == 1
     [left] = temp_files() else panic("the editor's file is the only one")
     expect read_file("temp/{left}") == typed and running.stderr().contains(left)
-    expect (draft_named_in(running.stderr()) is not none) == (named == "<")
+    expect names_a_draft(running.stderr()) == (named == "<")
   })
 }
 
 // ## Drafts that were written by hand
-
-fn report_on_draft(list: Str, draft: Str, options: Str = "") -> CommandResult {
-  write_file("merges.txt", list)
-  write_file("draft.txt", draft)
-  run_command("merges.txt --resume draft.txt --report {options}")
-}
 
 test "--report says when another merge still makes a deleted one's token" with scenarios {
   expected = """
@@ -1661,8 +1634,8 @@ test "--report says when another merge still makes a deleted one's token" with s
     """
 
   list = "a b 9\nb c 8\nab c 7\na bc 6\nabc d 5\n"
-  with_tool(() => {
-    expect report_on_draft(list, "0 a b 9\n1 b c 8\n3 a bc 6\n4 abc d 5\n")
+  with_list(list, () => {
+    expect report_on("0 a b 9\n1 b c 8\n3 a bc 6\n4 abc d 5\n")
       == CommandResult { stdout: expected }
   })
 }
@@ -1684,9 +1657,8 @@ test "--report names each part that a removed merge lost" with scenarios {
     """
 
   list = "a b 9\nc d 8\nab e 7\nabe cd 6\ne f 5\n"
-  with_tool(() => {
-    expect report_on_draft(list, "4 e f 5\n2 ab e 7\n3 abe cd 6\n")
-      == CommandResult { stdout: expected }
+  with_list(list, () => {
+    expect report_on("4 e f 5\n2 ab e 7\n3 abe cd 6\n") == CommandResult { stdout: expected }
   })
 }
 
@@ -1706,23 +1678,23 @@ test "a draft may have a byte order mark, mixed line endings and an old refusal"
 
     """
 
-  with_tool(() => {
-    expect report_on_draft(five, draft) == CommandResult { stdout: expected }
+  with_list(five, () => {
+    expect report_on(draft) == CommandResult { stdout: expected }
   })
 }
 
 test "--report names a changed line before a misplaced one" with scenarios {
   draft = "# REFUSED because of line 2.\n2 ␣t he 70\n0 ␣ t 90\n1 h e 81\n"
-  with_tool(() => {
-    ended = report_on_draft(five, draft)
+  with_list(five, () => {
+    ended = report_on(draft)
     expect (ended.exit_code, ended.stdout) == (1, "") and ended.stderr.contains("draft.txt:4")
   })
 }
 
 test "with --only, --report names a line that's above a hidden part" with scenarios {
   draft = "# Only merges with the or p are shown.\n3 ␣t he 70\n1 < p 85\n"
-  with_tool(() => {
-    ended = report_on_draft("Ġ t 90\n< p 85\nh e 80\nĠt he 70\n", draft, "--only p --only the")
+  with_list("Ġ t 90\n< p 85\nh e 80\nĠt he 70\n", () => {
+    ended = report_on(draft, "--only p --only the")
     expect (ended.exit_code, ended.stdout) == (1, "") and ended.stderr.contains("draft.txt:2")
   })
 }
@@ -1745,15 +1717,15 @@ test "a comment that's marked as ignored doesn't count against --only" with scen
 
     """
 
-  with_tool(() => {
-    expect report_on_draft(five, draft, "--only '<'") == CommandResult { stdout: expected }
+  with_list(five, () => {
+    expect report_on(draft, "--only '<'") == CommandResult { stdout: expected }
   })
 }
 
 test "a hidden merge's line is noticed after a byte order mark, and between lone CRs"
     with scenarios {
-  with_tool(() => {
-    ended = report_on_draft(five, "\u{feff}1 h e 80\r3 < p 60\r4 <p > 50\r", "--only '<'")
+  with_list(five, () => {
+    ended = report_on("\u{feff}1 h e 80\r3 < p 60\r4 <p > 50\r", "--only '<'")
     expect (ended.exit_code, ended.stdout) == (2, "") and ended.stderr.contains("--only")
   })
 }
@@ -1769,8 +1741,8 @@ test "with --only, a text of just comments deletes the merges that match" with s
 
     """
 
-  with_tool(() => {
-    expect report_on_draft(five, "# None of these are wanted.\n", "--only h")
+  with_list(five, () => {
+    expect report_on("# None of these are wanted.\n", "--only h")
       == CommandResult { stdout: expected }
   })
 }
