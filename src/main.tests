@@ -14,8 +14,19 @@ const pruned = "1 h e 80\n0 ␣ t 90\n2 ␣t he 70\n4 <p > 50\n5 ␣ <p> 40\n"
 const misordered = "0 ␣ t 90\n2 ␣t he 70\n1 h e 80\n"
 const pruned_list = "#version: 0.2\nh e 80\nĠ t 90\nĠt he 70\n"
 
-// EDITOR lists what the user does, as in "think,type:pruned". A step that begins with "again:" is
-// for a text that was refused, which is first copied to the file "reopened".
+// EDITOR lists what the user does each time that the editor opens, as in "think,type:pruned".
+//
+//   type:NAME     replaces the text with the file NAME, and fails if there's none
+//   drop:COUNT    deletes the line of the merge that fired COUNT times
+//   copy:NAME     copies the text that was opened to the file NAME
+//   think         waits for 10 s, so that the test can act meanwhile
+//   fail          exits with 1, and leaves whatever has been typed
+//   fail-if:NAME  does the same, but only if the file NAME exists
+//   close         creates the file "closed", to show that the editor got this far
+//   quit          does nothing, so the text is saved as it is
+//
+// A text that was refused is copied to the file "reopened". It only gets the steps that begin with
+// "again:", and any other text only gets those that don't.
 fn fake_editor() -> u8 {
   path: Path = "{Env.get("APP_FILE") else panic("this is how the shell is given the file")}"
   opened = io.read_text(path)
@@ -42,7 +53,8 @@ fn fake_editor() -> u8 {
   0
 }
 
-// The editor and the pager are both run by a shell.
+// The editor and the pager are both run by a shell. PAGER may be "broken-pager", which fails,
+// "saving-pager", which copies the report to the file "paged", or "slow-pager", which takes 10 s.
 fn fake_shell(_name: Str) -> u8 {
   if Env.args().any(arg => arg.contains("broken-pager")) { return 127 }
   if Env.args().any(arg => arg.contains("saving-pager")) {
@@ -524,8 +536,10 @@ test "going back and saving the text as it came gives the same report and questi
 
 const five = "#version: 0.2\nĠ t 90\nh e 80\nĠt he 70\n< p 60\n<p > 50\n"
 
-const five_printed = """
-  # This text is for the list with checksum f3087c9535c5d32f.
+const five_stamp = "# This text is for the list with checksum f3087c9535c5d32f.\n"
+
+// The comments between a text's stamps and its rows.
+const help = """
   # Delete a line to delete its merge. The merges that are built on it will go too.
   # Move a line to reorder it, but keep it below the merges that make its parts.
   # Leave each line's rank, parts and count as they are.
@@ -533,13 +547,27 @@ const five_printed = """
   # ␣ is a space, and \\xNN is a byte that can't be shown.
   #
   # rank  left              right                 fired
-       0  ␣                 t                        90
-       1  h                 e                        80
-       2  ␣t                he                       70
-       3  <                 p                        60
-       4  <p                >                        50
 
   """
+
+fn five_rows(ranks: [Int]) -> Text {
+  rows = [
+    "     0  ␣                 t                        90",
+    "     1  h                 e                        80",
+    "     2  ␣t                he                       70",
+    "     3  <                 p                        60",
+    "     4  <p                >                        50",
+  ]
+
+  ranks.map(rank => "{rows[rank]}\n").join("")
+}
+
+const five_printed: Text = five_stamp + help + five_rows([0, 1, 2, 3, 4])
+
+// The lines below the help.
+fn rows_in(printed: Str) -> List<Str> {
+  (printed.cut_text(help).1 else panic("there's no help")).lines()
+}
 
 // The line of each of these ranks is commented out.
 fn commenting(ranks: [Int]) -> Text {
@@ -622,15 +650,7 @@ test "if the editor fails after going back, the draft has the reopened text" wit
 }
 
 test "--print shows a draft as it is, with or without a checksum" with scenarios {
-  draft = each(
-    "{five_printed.lines()[0]}\n     0  ␣                 t                        90\n"
-      + "#     1  h                 e                        80\n"
-      + "     2  ␣t                he                       70\n"
-      + "     4  <p                >                        50\n",
-    "     1  h                 e                        80\n"
-      + "     0  ␣                 t                        90\n",
-  )
-
+  draft = each(five_stamp + five_rows([0]) + "#" + five_rows([1, 2, 4]), five_rows([1, 0]))
   with_list(five, () => {
     write_file("draft", draft)
     expect run_command("merges.txt --resume draft --print") == CommandResult { stdout: draft }
@@ -660,10 +680,9 @@ test "a list with only some counts, or with tokens that look alike, is shown as 
     ),
   )
 
-  top = five_printed.replace("f3087c9535c5d32f", checksum).lines()[..8].join("\n")
+  top = five_stamp.replace("f3087c9535c5d32f", checksum) + help
   with_list(contents, () => {
-    expect run_command("merges.txt --print")
-      == CommandResult { stdout: "{top}\n{rows.join("\n")}\n" }
+    expect run_command("merges.txt --print") == CommandResult { stdout: "{top}{rows.join("\n")}\n" }
   })
 }
 
@@ -846,41 +865,41 @@ test "with a sample, each merge's line says how it's used" with scenarios {
 }
 
 test "each file of the sample is split into words by itself" with scenarios {
-  with_list(six, () => {
-    write_file("in", "' s\n' S\nĠ Ġ\nĊ Ċ\nĠ a\na 1\nÃ ©\nf Ã©\nÂ ²\n1 Â²\nx y\n- -\n-- -\n")
+  list = "' s\n' S\nĠ Ġ\nĊ Ċ\nĠ a\na 1\nÃ ©\nf Ã©\nÂ ²\n1 Â²\nx y\n- -\n-- -\n"
+  with_list(list, () => {
     write_file("a.txt", "it's IT'S   a1 café\n\n\na 1² ----- x")
     write_file("b.txt", "y\n\n")
-    printed = run_command("in --sample a.txt --sample b.txt --print")
-    expect printed.exit_code == 0
-      and printed.stdout.lines()[8..] == [
-        "     0  '                 s                         -  # used 1, as in 's",
-        "     1  '                 S                         -  # unused",
-        "     2  ␣                 ␣                         -  # used 1, as in ␣␣",
-        `     3  \n                \n                        -  # used 2, as in \n\n`,
-        "     4  ␣                 a                         -  # used 1, as in ␣a",
-        "     5  a                 1                         -  # unused",
-        `     6  \xc3              \xa9                      -  # used 1, as in ␣café`,
-        "     7  f                 é                         -  # used 1, as in ␣café",
-        `     8  \xc2              \xb2                      -  # used 1, as in ␣1²`,
-        "     9  1                 ²                         -  # used 1, as in ␣1²",
-        "    10  x                 y                         -  # unused",
-        "    11  -                 -                         -  # used 2, as in ␣-----",
-        "    12  --                -                         -  # used 1, as in ␣-----",
-      ]
+    printed = run_command("merges.txt --sample a.txt --sample b.txt --print")
+    expect printed.exit_code == 0 and printed.stdout.starts_with("{plain_stamp(list)}\n{help}")
+    expect rows_in(printed.stdout) == [
+      "     0  '                 s                         -  # used 1, as in 's",
+      "     1  '                 S                         -  # unused",
+      "     2  ␣                 ␣                         -  # used 1, as in ␣␣",
+      `     3  \n                \n                        -  # used 2, as in \n\n`,
+      "     4  ␣                 a                         -  # used 1, as in ␣a",
+      "     5  a                 1                         -  # unused",
+      `     6  \xc3              \xa9                      -  # used 1, as in ␣café`,
+      "     7  f                 é                         -  # used 1, as in ␣café",
+      `     8  \xc2              \xb2                      -  # used 1, as in ␣1²`,
+      "     9  1                 ²                         -  # used 1, as in ␣1²",
+      "    10  x                 y                         -  # unused",
+      "    11  -                 -                         -  # used 2, as in ␣-----",
+      "    12  --                -                         -  # used 1, as in ␣-----",
+    ]
   })
 }
 
 test "a comment's word is cut to 40 characters" with scenarios {
-  with_list(six, () => {
-    write_file("in", "= = 9\nÃ © 8\n- - 7\n")
+  list = "= = 9\nÃ © 8\n- - 7\n"
+  with_list(list, () => {
     write_file("a.txt", "{"=".repeat(41)}\n{"é".repeat(40)}\nx {"-".repeat(60)}\n")
-    printed = run_command("in --sample a.txt --print")
-    expect printed.exit_code == 0
-      and printed.stdout.lines()[8..] == [
-        "     0  =                 =                         9  # used 20, as in {"=".repeat(40)}…",
-        `     1  \xc3              \xa9                      8  # used 40, as in ` + "é".repeat(40),
-        "     2  -                 -                         7  # used 30, as in ␣{"-".repeat(39)}…",
-      ]
+    printed = run_command("merges.txt --sample a.txt --print")
+    expect printed.exit_code == 0 and printed.stdout.starts_with("{plain_stamp(list)}\n{help}")
+    expect rows_in(printed.stdout) == [
+      "     0  =                 =                         9  # used 20, as in {"=".repeat(40)}…",
+      `     1  \xc3              \xa9                      8  # used 40, as in ` + "é".repeat(40),
+      "     2  -                 -                         7  # used 30, as in ␣{"-".repeat(39)}…",
+    ]
   })
 }
 
@@ -912,7 +931,7 @@ test "a sample that can't be read is refused before the editor opens" with scena
 }
 
 test "a draft opens as it was saved, and `e` brings a line back with its comment" with scenarios {
-  draft = five_printed.replace("     1  h                 e                        80\n", "")
+  draft = five_stamp + help + five_rows([0, 2, 3, 4])
   with_sample(five, saw_the_tag, () => {
     write_file("draft", draft)
     running = start_on_terminal("EDITOR=copy:opened merges.txt --resume draft --sample a.txt")
@@ -1120,8 +1139,7 @@ test "--report prints what saving the text would page, and does nothing else" wi
 
 test "--report names a refused draft's first line at fault, and fails on a blank one"
     with scenarios {
-  lines = five_printed.lines()
-  swapped = [0, 8, 10, 9, 11, 12].map(at => "{lines[at]}\n").join("")
+  swapped = five_stamp + five_rows([0, 2, 1, 3, 4])
   (draft, message) = each(
     (
       swapped,
@@ -1151,7 +1169,7 @@ test "--report can't be used with --print, or on another list's draft" with scen
 
 const eight = "#version: 0.2\nĠ t 90\n< p 85\nh e 80\nĠt he 70\n< / 65\n<p > 50\ni n 40\n</ p 30\n"
 
-const eight_rows: [Text; 8] = [
+const row_of_eight: [Text; 8] = [
   "     0  ␣                 t                        90",
   "     1  <                 p                        85",
   "     2  h                 e                        80",
@@ -1167,13 +1185,13 @@ fn comments_for(checksum: Str, named: Str, count: Int? = none) -> Text {
   covered = count.map(n => ", and covers {n} of its merges") else ""
   "# This text is for the list with checksum {checksum}{covered}.\n"
     + "# Only merges with {named} are shown.\n"
-    + five_printed.lines()[1..8].map(line => "{line}\n").join("")
+    + help
 }
 
-fn rows_of(ranks: [Int]) -> Text { ranks.map(rank => "{eight_rows[rank]}\n").join("") }
+fn eight_rows(ranks: [Int]) -> Text { ranks.map(rank => "{row_of_eight[rank]}\n").join("") }
 
 // The text for `--only "<"`, with these lines left in it.
-fn tags_text(ranks: [Int]) -> Text { comments_for("06d68a26e8f82399", "<", 4) + rows_of(ranks) }
+fn tags_text(ranks: [Int]) -> Text { comments_for("06d68a26e8f82399", "<", 4) + eight_rows(ranks) }
 
 fn eight_in_order(ranks: [Int]) -> Text {
   "#version: 0.2\n" + ranks.map(rank => "{eight.lines()[rank + 1]}\n").join("")
@@ -1194,17 +1212,16 @@ test "--only may be repeated, and its lines have the sample's comments" with sce
     expect run_command("merges.txt --only '>' --only ' th' --sample a.txt --print")
       == CommandResult {
         stdout: comments_for("06d68a26e8f82399", "> or ␣th", 2)
-          + "{eight_rows[3]}  # used 3, as in ␣the\n{eight_rows[5]}  # unused\n",
+          + "{row_of_eight[3]}  # used 3, as in ␣the\n{row_of_eight[5]}  # unused\n",
       }
   })
 }
 
 test "--only takes a text that looks like an option" with scenarios {
-  with_list(six, () => {
-    write_file("in", "a b\n- -\n")
-    lines = run_command("in --only -- --only -o --print").stdout.lines().map(line => "{line}")
-    expect lines[1] == "# Only merges with -- or -o are shown."
-    expect lines[9..] == ["     1  -                 -                         -"]
+  with_list("a b\n- -\n", () => {
+    printed = run_command("merges.txt --only -- --only -o --print").stdout
+    expect printed.cut('\n').1
+      == "# Only merges with -- or -o are shown.\n{help}     1  -                 -                         -\n"
   })
 }
 
@@ -1246,7 +1263,7 @@ test "deleting the same lines writes the same bytes with --only or without" with
   deleted = [1, 4, 5, 7].filter(rank => (picks >> ([1, 4, 5, 7].find(rank) else 0)) & 1 == 1)
   with_list(eight, () => {
     write_file("some", tags_text([1, 4, 5, 7].filter(rank => not deleted.has(rank))))
-    write_file("all", rows_of([0, 1, 2, 3, 4, 5, 6, 7].filter(rank => not deleted.has(rank))))
+    write_file("all", eight_rows([0, 1, 2, 3, 4, 5, 6, 7].filter(rank => not deleted.has(rank))))
     with_only = run_command("EDITOR=type:some merges.txt --only '<' -o with")
     without = run_command("EDITOR=type:all merges.txt -o without")
     expect (with_only.exit_code, without.exit_code) == (0, 0) and with_only.stdout == without.stdout
@@ -1256,12 +1273,15 @@ test "deleting the same lines writes the same bytes with --only or without" with
 
 test "with --only, a line is refused if it's above a hidden part, or isn't shown" with scenarios {
   (typed, marked) = each(
-    ([3, 1][..], "{eight_rows[3]}  # REFUSED because it's above merge 2, which makes its part he"),
-    ([1, 2, 3][..], "{eight_rows[2]}  # REFUSED because --only doesn't show merge 2"),
+    (
+      [3, 1][..],
+      "{row_of_eight[3]}  # REFUSED because it's above merge 2, which makes its part he",
+    ),
+    ([1, 2, 3][..], "{row_of_eight[2]}  # REFUSED because --only doesn't show merge 2"),
   )
 
   with_list(eight, () => {
-    write_file("typed", rows_of(typed))
+    write_file("typed", eight_rows(typed))
     expect run_command("EDITOR=type:typed merges.txt --only p --only the").exit_code == 1
     reopened = read_file("reopened") else panic("the text wasn't refused")
     expect reopened.lines()[1..].filter(line => line.contains("REFUSED")) == [marked[..]]
@@ -1271,9 +1291,9 @@ test "with --only, a line is refused if it's above a hidden part, or isn't shown
 
 test "with --only, `e` brings back just the lines that were deleted" with scenarios {
   (left, reopened) = each(
-    ([4, 7, 1][..], rows_of([4]) + "#" + rows_of([5, 7, 1])),
-    ([5, 4][..], "#" + rows_of([1, 5]) + "#" + rows_of([7, 4])),
-    ([1][1..], [1, 4, 5, 7].map(rank => "#{eight_rows[rank]}\n").join("")),
+    ([4, 7, 1][..], eight_rows([4]) + "#" + eight_rows([5, 7, 1])),
+    ([5, 4][..], "#" + eight_rows([1, 5]) + "#" + eight_rows([7, 4])),
+    ([1][1..], [1, 4, 5, 7].map(rank => "#{row_of_eight[rank]}\n").join("")),
   )
 
   with_list(eight, () => {
@@ -1374,7 +1394,7 @@ test "a draft is resumed with the --only that it was made with, and with no othe
   )
 
   with_list(eight, () => {
-    write_file("typed", rows_of([1, 5, 7]))
+    write_file("typed", eight_rows([1, 5, 7]))
     draft = leave_draft(source, step, "--only '<' --only /")
     ended = run_command("EDITOR=quit merges.txt --resume {draft} {only}")
     expect read_file("merges.txt")
@@ -1388,7 +1408,7 @@ test "a draft of the whole list isn't resumed with --only, which would drop some
     with scenarios {
   options = each("", "--print", "--report")
   with_list(eight, () => {
-    write_file("draft", "{plain_stamp(eight)}\n" + rows_of([0, 1, 2, 3, 4, 5, 7]))
+    write_file("draft", "{plain_stamp(eight)}\n" + eight_rows([0, 1, 2, 3, 4, 5, 7]))
     ended = run_command("EDITOR=close merges.txt --only '<' --resume draft {options}")
     expect (ended.exit_code, ended.stdout) == (2, "") and ended.stderr.contains("without --only")
     expect read_file("closed") is none
@@ -1397,7 +1417,7 @@ test "a draft of the whole list isn't resumed with --only, which would drop some
 
 test "a text that doesn't say what it shows is taken to be for this run's --only" with scenarios {
   with_list(eight, () => {
-    write_file("draft", "# Only merges with tags are junk.\n#" + rows_of([0, 1, 4, 7]))
+    write_file("draft", "# Only merges with tags are junk.\n#" + eight_rows([0, 1, 4, 7]))
     expect run_command("EDITOR=quit merges.txt --only '<' --resume draft").exit_code == 0
     expect read_file("merges.txt") == eight_in_order([0, 1, 2, 3, 4, 6, 7])
   })
@@ -1405,10 +1425,10 @@ test "a text that doesn't say what it shows is taken to be for this run's --only
 
 test "a draft that was refused for a hidden merge's line can be resumed and mended" with scenarios {
   with_list(eight, () => {
-    write_file("typed", rows_of([0, 1, 4, 7]))
+    write_file("typed", eight_rows([0, 1, 4, 7]))
     ended = run_command("EDITOR=type:typed merges.txt --only '<'")
     draft = named_draft(ended.stderr)
-    write_file("typed", rows_of([1, 4, 7]))
+    write_file("typed", eight_rows([1, 4, 7]))
     expect run_command("EDITOR=again:type:typed merges.txt --only '<' --resume {draft}").exit_code
       == 0
     expect read_file("merges.txt") == eight_in_order([0, 1, 2, 3, 4, 6, 7])
@@ -1443,7 +1463,7 @@ test "a draft that lost its line about --only still needs an --only that matches
 test "a draft of the whole list isn't resumed with --only, even if it only has merges that match"
     with scenarios {
   with_list(five, () => {
-    draft = grep_out(grep_out(grep_out(five_printed, " 90"), " 80"), " 70")
+    draft = five_stamp + help + five_rows([3, 4])
     ended = report_on(draft, "--only '<'")
     expect (ended.exit_code, ended.stdout) == (2, "") and ended.stderr.contains("--only")
   })
@@ -1486,9 +1506,8 @@ test "a text that has kept its first line only opens with a search that shows as
 
 test "with --only, the first line gives the number of merges that match" with scenarios {
   with_list(five, () => {
-    expect run_command("merges.txt --only '>' --print") == CommandResult {
-      stdout: comments_for("f3087c9535c5d32f", ">", 1) + five_printed.lines()[12] + "\n",
-    }
+    expect run_command("merges.txt --only '>' --print")
+      == CommandResult { stdout: comments_for("f3087c9535c5d32f", ">", 1) + five_rows([4]) }
   })
 }
 
@@ -1500,14 +1519,14 @@ test "a text that only has its first line left is still checked for its list and
   )
 
   with_list(eight, () => {
-    write_file("draft", comments_for(checksum, "<", 2).lines()[0] + "\n" + rows_of([rank]))
+    write_file("draft", comments_for(checksum, "<", 2).lines()[0] + "\n" + eight_rows([rank]))
     ended = run_command("merges.txt --only / --resume draft --report")
     expect (ended.exit_code, ended.stdout) == (2, "") and ended.stderr.contains(message)
   })
 }
 
 test "an older draft opens with its own --only, and its new draft has the count" with scenarios {
-  older = comments_for("06d68a26e8f82399", "<") + rows_of([4, 5, 7])
+  older = comments_for("06d68a26e8f82399", "<") + eight_rows([4, 5, 7])
   with_list(eight, () => {
     write_file("draft", older)
     expect run_command("merges.txt --resume draft --report" + each("", " --only /")).exit_code == 2
