@@ -24,7 +24,16 @@ fn edit_and_save(file: MergeFile, view: View, target: Target, may_ask: Bool, tak
   }
 }
 
+// A stop only ever has the file that the last editor left, so no other is stamped or removed.
+spec fn is_from_editor(left_file: Path?) -> Bool {
+  if left_file is some(file) {
+    last user.any_editor returned :draft_left(left, _) and left == file
+  }
+}
+
 fn edit_until_confirmed(view: View, target: Target, may_ask: Bool, edit work: Work) -> Outcome {
+  claim if fails Stop { left_file, .. } { is_from_editor(left_file) }
+
   loop {
     invariant if user.any_editor called {
       last user.any_editor returned :saved(saved)
@@ -78,6 +87,7 @@ fn edit_until_accepted(view: View, edit work: Work) -> Outcome {
   }
 
   claim if succeeds { has_causes(view.list.merges, result.fates) }
+  claim if fails Stop { left_file, .. } { is_from_editor(left_file) }
 
   // It never ends without having given the editor the text of its last refusal.
   claim not (last verdict.judge returned :refused(marked, _) and not open_editor(marked) called)

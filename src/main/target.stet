@@ -24,6 +24,8 @@ fn check_target(target: Path) {
 
 // An edit can take an hour, so this won't replace what somebody else has written meanwhile.
 fn save_list(target: Target, file: MergeFile) {
+  claim if fails Stop { left_file, .. } { left_file is none }
+
   target.seen.replace_if_unchanged(target.path, file.bytes(), mode: 0o666) catch e {
     fail not_saved("couldn't write the new list: {e.unquoted()}")
   }
