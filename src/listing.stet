@@ -130,17 +130,10 @@ pub fn render(stamps: [Text], merges: [Merge], only: Selection, tried: Trial? = 
 
     if not only.shows(merge) { continue }
     line = line_for(rank, merge, tried)
-    proof listing_grows(text.line_list(), merges, above, line, rank)
     add_line(edit text, line)
   }
 
   text
-}
-
-proof fn listing_grows(text: [[u8]], merges: [Merge], ranks: [Int], line: [u8], rank: Int) {
-  require has_lines_for(text, merges, ranks), is_clean(line)
-  require 0 <= rank < merges.size, shows(line, rank, merges[rank])
-  claim has_lines_for(text + [line], merges, ranks + [rank])
 }
 
 // Why a line is refused. `line` counts from 0, and `reason` follows the word "because".
@@ -296,7 +289,6 @@ pub fn read_edit(text: [Str], merges: [Merge], only: Selection) -> Edit {
 
     invariant if complaints.is_empty() { is_edit_of(text[..index], Edit { order, lines }) }
 
-    prove if is_remark(line) { rank_of(line) is none }
     found = rank_on(line, merges, only) catch bad {
       complaints.push(Complaint { line: index, reason: bad.reason })
       continue

@@ -119,6 +119,7 @@ fn untrimmed_own_lines(lines: [Line]) -> List<Line> {
 
   var cleaned = List<Line>()
   for at, line in lines {
+    // Taking out a refusal changes no line's content.
     invariant content_of(cleaned) == content_of(lines[..at])
     invariant every done in cleaned { is_line(done) }
 

@@ -56,10 +56,6 @@ proof fn listing_is_unedited(saved: Str, merges: [Merge], only: Selection) {
     number_reads_back(ranks[at], 0)
   }
 
-  prove every at in top..text.size {
-    rank_of(text[at]) == ranks[at - top] and is_listed(text[at], merges, only)
-  }
-
   selection.shown_ranks_rise(merges, only, merges.size)
   ranks_are_read(text, top, ranks)
 }
