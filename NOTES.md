@@ -25,68 +25,72 @@ None.
 18. While the list is unchanged, a draft that a run names opens with that run's options, whatever I did to its comments.
 
 ## Other rules that a user would notice
-- A list that already breaks rule 1 is refused with its line number, before the editor opens.
-- The new list can only go to a regular file, or a link to one. A pipe or a device is refused before the editor opens.
-- A list in which only some merges have counts is accepted.
-- Ranks count from 0. A line is known by its rank, and can't be repeated. Merges can't be added.
-- Commenting a line out with `#` deletes it. A comment may also follow a line's count. Comments aren't saved.
-- A line of the edited text may end with LF, CR LF or a lone CR. In the list's file, a lone CR doesn't end a line, and
-  a `#version` line that runs on past one is refused.
-- A text that has only comments left deletes every merge that was shown. One with nothing at all cancels, and so does
-  one with just our `# REFUSED` comments.
-- Canceling leaves no draft, even after `e`. But if the editor fails too, its file is removed, and the run's draft of the
-  last edit that was saved is named. A resumed text counts as such an edit once I've saved it and answered `e`.
-- A merge above one of its parts is refused even if the cascade would have removed it.
-- If two merges make the same token, one that's built on it stays while a surviving merge above it still makes it.
-- An edit that only deletes is never refused. If a token's only other maker always came later, the merges in between
-  that need the token are removed.
-- Lines that can't be read are refused first, and the order is checked once they're mended.
-- Leaving a refused text as it is ends the run, and writes nothing.
-- If the editor or the pager fails, nothing is written.
-- After the report, the question is asked on standard error if that and standard input are both terminals, unless
-  `--yes` is given. `--yes` overrides no refusal.
-- It's left out if every merge stays in its old order, even after `e`, unless `--out` held other bytes than the list's
-  when the run began. An empty file counts as other bytes, and so does the same list with other line endings.
+
+### The files
+- A list that already breaks rule 1 is refused with its line number, before the editor opens. So is a pipe or a device
+  as the place for the new list, which can only go to a regular file or a link to one.
+- In the list's file, blank lines are allowed only at the end. A lone CR doesn't end a line there, and a `#version` line
+  that runs on past one is refused.
+- Each surviving line keeps its spacing and its line ending. A last line with no ending gets one if it moves up.
+
+### The edit
+- A line is known by its rank, which counts from 0 and can't be repeated. Merges can't be added.
+- A line may end with LF, CR LF or a lone CR. A `#` before it deletes its merge, and one after its count begins a
+  comment. Comments aren't saved.
+- A text that has only comments left deletes every merge that was shown, but one with just our `# REFUSED` comments
+  cancels.
+- If two merges make the same token, one that's built on it stays while a surviving merge above it still makes it. If
+  the only other maker always came later, the merges in between that need the token are removed, so an edit that only
+  deletes is never refused.
+- Lines that can't be read are refused first, and the order is checked once they're mended. A merge above one of its
+  parts is refused even if the cascade would have removed it.
+- The run ends, and writes nothing, if a refused text is left as it is, or if the editor or the pager fails. `--yes`
+  overrides no refusal.
+- `--report` ignores `--out` and `--yes`. The line that it names is the first that the editor would mark, counted in the
+  draft as it is, with any `# REFUSED` lines.
+
+### The question
+- It's asked on standard error. Whether it's needed is decided again after each `e`, by what `--out` held when the run
+  began. An empty file counts as something other than the list, and so does the same list with other line endings.
 - The answer is `y`, `yes`, `e`, `edit`, `n` or `no`, in either case. Any other line asks again, even one that only adds
   a space. The end of the input, or a terminal that fails, counts as no.
-- No exits with 1, and keeps and names the run's draft, even if that's the text that was resumed. Ctrl-C at the question
-  leaves the draft, but doesn't name it.
-- `e` reopens the last text, with each deleted merge as `#` and then its line as `--print` would show it, with this
-  run's sample. That goes directly below the line of the shown rank before it. The lowest shown rank goes directly above
-  the first merge's line, or at the end if there's none.
-- Those lines may be live or commented out. If the rank before has several, its live one counts, or else its first.
-- A merge gets no second comment if its whole line is there behind one `#`, with any spacing or comment after it.
-- The reopened text keeps the user's lines, with their spaces and endings. An earlier refusal's comments are taken out.
-- A restored line is judged like any other, so after a reordering it may have to be moved.
-- Each time the editor closes, its text is copied to a draft in the temporary folder. A run removes its own draft once
-  the list is written, or if there's no work in it. It never removes the one that `--resume` names.
-- If the draft can't be written, the review goes on without it. If a failing editor's file can't be read, or needs its
-  comments mended and can't be written, the run says where it is, but doesn't offer it for `--resume`.
-- The text's first comment has a checksum of the list's file, and a draft gets that comment back if it was deleted.
-  `--resume` refuses a draft whose checksum is of other bytes. A text with no checksum is taken to be for this list, so
-  any merge that it doesn't mention counts as deleted.
-- Each surviving line keeps its spacing and its line ending. A last line with no ending gets one if it moves up.
-- Blank lines are allowed only at the end of the list's file.
+- `e` keeps the user's lines, with their spaces and endings, and takes out an earlier refusal's comments. A deleted
+  merge comes back as `#` and then its line as `--print` would show it, with this run's sample. It gets no second
+  comment if its whole line is there behind one `#`, with any spacing or comment after it.
+- That comment goes directly below the line of the shown rank before it, which may be live or commented out. If there
+  are several, the live one counts, or else the first. The lowest shown rank goes directly above the first merge's line,
+  or at the end if there's none. Once restored, it's judged like any other line, so it may have to be moved.
+
+### Drafts
+- Each time the editor closes, its text is copied to the run's draft. If that can't be written, the review goes on
+  without it. A run removes its own draft once the list is written, and never removes the one that `--resume` names.
+- A run that stops keeps its draft if there's work in it, and otherwise removes it. A text that cancels is never work,
+  even after `e`. Any other is work if it differs from the one that the run began with, or if the last answer was no, or
+  was `e` to a text that changes the list. So a resumed text that's saved as it is can count.
+- The file that a failing editor leaves is named in place of the run's draft, or is removed if its text cancels. If it
+  can't be read, or needs its comments mended and can't be written, the run says where it is, but doesn't offer it for
+  `--resume`.
+- A run's draft gets its checksum line and its `# Only merges with …` line back, at the end, if they were deleted or
+  changed. Changing them doesn't change what's shown. A comment that gives other TEXTs or another number of merges
+  begins `# Ignored:`, and no longer counts. A text that's edited outside a run gets no such help.
+- `--resume` goes by the checksum of the list's bytes, and takes the TEXTs in any order. Without `--only`, it refuses a
+  checksum line that gives any number, even the whole list's. That number has no thousands commas.
+
+### The sample
 - Each `--sample` is read once, before the editor opens, even if a draft is printed. A file that's named twice counts
   twice. No word runs from one file into the next, and a byte order mark is punctuation like any other.
 - A word starts as single bytes. The adjacent pair whose merge comes first is joined, leftmost on a tie, one join at a
   time. So of two merges with the same parts, only the upper one is ever used.
-- A merge's comment is about the original list. Its word is the one with the most uses over all of its occurrences.
-- That word is cut once it's chosen. Characters are counted before spelling, with a byte that isn't UTF-8 as one.
-- Words that tie go in byte order. All of the sample's numbers have thousands commas, even the percentage.
-- The percentage rounds halves away from zero, and has `-` exactly when there are fewer tokens, so it can be `-0.0%`.
-- Words that split differently are ranked by the tokens gained or lost, times how often they occur, and 20 are shown.
-- `--report` ignores `--out` and `--yes`. The line that it names is the first that the editor would mark, counted in the
-  draft as it is, with any `# REFUSED` lines.
+- A merge's example is the word with the most uses over all of its occurrences, and is cut once it's chosen. Characters
+  are counted before spelling, with a byte that isn't UTF-8 as one.
+- Words that split differently are ranked by the tokens gained or lost, times how often they occur. Words that tie go in
+  byte order, there and as examples.
+- All of the sample's numbers have thousands commas, even the percentage. That rounds halves away from zero, and has `-`
+  exactly when there are fewer tokens, so it can be `-0.0%`.
+
+### `--only`
 - The argument after `--only` is its TEXT, even if it begins with a dash or isn't UTF-8. One TEXT that matches nothing
   is fine if another matches.
-- A line that's left in the text takes part in sharing out the places, even if the cascade then removes its merge.
-- A line for a merge that `--only` doesn't show is refused. So is a line whose new place is above a part that isn't
-  shown, even if it only got there because another line was moved down.
-- A draft gets its `# Only merges with …` line back if it was deleted. Changing that line doesn't change what's shown.
-- In a run's draft, a comment that gives other TEXTs or another number of merges than the run's begins `# Ignored:`, and
-  no longer counts. The true line is added at the end. A text that's edited outside a run gets no such help.
-- `--resume` exits with 2 if the draft has such a line with other TEXTs than this run's, whose order doesn't matter. If
-  it has no such line, it exits with 2 if it has a line for a merge that this run doesn't show.
-- It also exits with 2 if the checksum line gives another number than this run's `--only` matches, or gives any number
-  when there's no `--only`, even the whole list's. That number has no thousands commas.
+- A line for a merge that isn't shown is refused. Any other that's left takes part in sharing out the places, even if
+  the cascade then removes its merge. A line whose new place is above a part is refused even if it only got there
+  because another line was moved down.
